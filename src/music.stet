@@ -1,0 +1,73 @@
+// The battle music: its beats, the drummer's tempo, and the parts that the players repeat.
+//
+// Time is kept in whole tenths of a second, so that every figure that's shown is exact.
+
+pub const cycle_beats = 16  // The big gong closes each cycle.
+pub const cycle_count = 5
+pub const last_beat = 80
+pub const stretch_beats = 8  // The drummer quickens after each stretch.
+pub const stretch_count = 10
+
+// Beat 0 is the opening note.
+pub type Beat = Int where 0 <= it <= last_beat
+pub type Tenths = Int
+pub type BeatLength = Int where 1 <= it <= 50
+
+pub data Tempo { lengths: [BeatLength; stretch_count] }
+  where every i in 1..stretch_count { lengths[i] < lengths[i - 1] }
+
+// Returns the time from the beat before to this one.
+pub fn Tempo.length_of(self, beat: Beat) -> BeatLength {
+  require beat >= 1
+
+  @lengths[(beat - 1) / stretch_beats]
+}
+
+// Returns the time from the opening note to this beat.
+pub fn Tempo.time_of(self, beat: Beat) -> Tenths {
+  var total = 0
+  for passed in 0..beat { total += @length_of(passed + 1) }
+  total
+}
+
+pub fn Tempo.between(self, from: Beat, to: Beat) -> Tenths { @time_of(to) - @time_of(from) }
+
+// One cycle of a player's part. The first item is beat 1, and the last is the gong's beat.
+pub data Part { notes: [Bool; cycle_beats] }
+
+// Reads a pattern such as "oo.o", in which each o is a note, and starts it `delay` beats late.
+pub fn Part.of(pattern: Str, delay: Size = 0) -> Part {
+  var notes = [false; cycle_beats]
+  for at, mark in pattern.bytes { notes[(at + delay) % cycle_beats] = mark == 'o' }
+  Part { notes }
+}
+
+// Everybody joins in the opening note and the final gong.
+pub fn Part.sounds_on(self, beat: Beat) -> Bool {
+  beat == 0 or beat == last_beat or @notes[(beat - 1) % cycle_beats]
+}
+
+// The silence between two of a player's own notes.
+pub data Rest { from: Beat, to: Beat }
+
+// If the player has a note on this very beat, the rest begins and ends there.
+pub fn Part.rest_around(self, beat: Beat) -> Rest {
+  claim result.from <= beat <= result.to
+  claim @sounds_on(result.from) and @sounds_on(result.to)
+  claim every other in 0..=last_beat {
+    if @sounds_on(other) {
+      (if other <= beat { other <= result.from }) and (if other >= beat { other >= result.to })
+    }
+  }
+
+  var from = beat, to = beat
+  while not @sounds_on(from) { from -= 1 }
+  while not @sounds_on(to) { to += 1 }
+  Rest { from, to }
+}
+
+pub fn seconds(time: Tenths) -> Text {
+  require time >= 0
+
+  "{time / 10}.{time % 10}s"
+}
