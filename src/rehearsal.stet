@@ -1,0 +1,72 @@
+// What anybody in the hall can see or measure, and who that leaves time for an errand.
+import ./music { Beat, Part, Tempo, Tenths }
+import ./props { Prop, Snack }
+import ./troupe { Person }
+
+pub const hall_width = 10
+pub const hall_depth = 7
+
+pub type Across = Int where 0 <= it <= hall_width
+pub type Down = Int where 0 <= it <= hall_depth
+pub data Spot { x: Across, y: Down }
+
+// The aisles between the instruments run across and down, so there are no diagonals.
+pub fn paces(from: Spot, to: Spot) -> Int { (from.x - to.x).abs() + (from.y - to.y).abs() }
+
+// A walk is as long as the walk back, and going by way of somewhere else never shortens it.
+pub proof fn distances_agree(a: Spot, b: Spot, c: Spot) {
+  claim paces(a, b) == paces(b, a)
+  claim paces(a, c) <= paces(a, b) + paces(b, c)
+  claim (paces(a, b) == 0) == (a == b)
+}
+
+pub data Suspect { person: Person, seat: Spot, part: Part }
+pub data Dish { snack: Snack, spot: Spot }
+pub data Furniture { prop: Prop, spot: Spot }
+
+pub data Rehearsal {
+  tempo: Tempo,
+  suspects: List<Suspect>,
+  dishes: List<Dish>,
+  furniture: List<Furniture>,
+}
+
+// Somebody took a snack from this dish, and then bumped this piece of furniture on this beat.
+pub data Incident { dish: Dish, bumped: Furniture, beat: Beat }
+
+// Time that's needed, or that's free, on each side of the bump.
+pub data Span { before: Tenths, after: Tenths }
+
+pub fn Suspect.walk_time(self, from: Spot, to: Spot) -> Tenths { paces(from, to) * @person.stride }
+
+// Returns the least time that it takes to fetch the snack, pass the furniture and sit down again.
+pub fn Suspect.errand(self, dish: Dish, bumped: Furniture) -> Span {
+  Span {
+    before: @walk_time(@seat, dish.spot)
+      + dish.snack.serving_time
+      + @walk_time(dish.spot, bumped.spot),
+    after: @walk_time(bumped.spot, @seat),
+  }
+}
+
+// Returns the time since the player's last note, and the time until their next.
+pub fn Suspect.free_time(self, tempo: Tempo, beat: Beat) -> Span {
+  rest = @part.rest_around(beat)
+  Span { before: tempo.between(rest.from, beat), after: tempo.between(beat, rest.to) }
+}
+
+pub fn Suspect.had_time(self, tempo: Tempo, incident: Incident) -> Bool {
+  needed = @errand(incident.dish, incident.bumped)
+  free = @free_time(tempo, incident.beat)
+  needed.before <= free.before and needed.after <= free.after
+}
+
+// Returns the position of the suspect who had time, unless there are several or there's none.
+pub fn Rehearsal.only_one_with_time(self, incident: Incident) -> Int? {
+  first = try @suspects.find_where(suspect => suspect.had_time(@tempo, incident))
+  for other in first + 1..@suspects.size {
+    if @suspects[other].had_time(@tempo, incident) { return none }
+  }
+
+  first
+}
