@@ -1,0 +1,14 @@
+import random { Rng }
+
+// Returns one of the choices, each equally likely.
+pub fn pick<T: Copy>(edit rng: Rng, choices: [T]) -> T {
+  require choices.size > 0
+
+  choices[rng.below(choices.size)]
+}
+
+pub fn shuffled<T: Copy>(edit rng: Rng, items: [T]) -> List<T> {
+  var result = copy items
+  rng.shuffle(edit result)
+  result
+}
