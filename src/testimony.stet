@@ -1,0 +1,136 @@
+// What the witnesses say, and what follows from it.
+import random { Rng }
+import ./dice { pick, shuffled }
+import ./music { Beat }
+import ./props { Prop, Snack }
+import ./rehearsal { Incident, Rehearsal, Suspect }
+import ./staging { Accident, Evening, Event }
+import ./troupe { Person }
+
+// The only ways that a witness has of telling the time.
+pub type Landmark =
+  | gong(Int)                                   // the first, second or later big gong
+  | note(player: Person, gongs: Int, nth: Int)  // a player's nth note after that many gongs
+  | event(Event)
+
+pub type Cause =
+  | bumped(trace_of: Snack)  // by somebody who left a smear on it
+  | knocked(by: Prop)
+  | unstated
+
+// The event came `offset` beats after the landmark, or before it if that's negative.
+pub data Statement { witness: Person, event: Event, cause: Cause, landmark: Landmark, offset: Int }
+
+// Lists a player's notes in the cycle that follows this many gongs.
+fn notes_after(player: Suspect, gongs: Int) -> List<Int> {
+  start = gongs * music.cycle_beats
+  List
+    .filled_by(music.cycle_beats, at => start + at + 1)
+    .filter(beat => player.part.sounds_on(beat))
+}
+
+// Returns the player's nearest note in the same cycle, and its beat.
+fn note_near(player: Suspect, beat: Beat) -> (Landmark, Int) {
+  gongs = (beat - 1) / music.cycle_beats
+  notes = notes_after(player, gongs)
+  at = notes.find_min_by(note => (note - beat).abs()) else panic("each part has a note")
+  (:note(player.person, gongs, at + 1), notes[at])
+}
+
+fn gong_near(beat: Beat) -> (Landmark, Int) {
+  number = max((beat + music.cycle_beats / 2) / music.cycle_beats, 1)
+  (:gong(number), number * music.cycle_beats)
+}
+
+// Picks a landmark for an event, and gives its beat. An event is only ever timed by one of those
+// that are `timed` already, so no trail of statements goes round in a circle.
+fn draw_landmark(edit rng: Rng, evening: Evening, event: Event, timed: [Event]) -> (Landmark, Int) {
+  accident = evening.accident
+  beat = accident.beat_of(event)
+  if event == :crash { return gong_near(beat) }
+  if event == :sandal { return (:event(:crash), accident.beat_of(:crash)) }
+
+  // Nobody times the bump itself by the music, which would give the game away.
+  is_bump = event == :fall(accident.incident.bumped.prop)
+  if event == :gecko or (not is_bump and rng.below(5) == 0) {
+    return note_near(pick(edit rng, evening.rehearsal.suspects), beat)
+  }
+
+  nearest = timed.sorted_by(other => (accident.beat_of(other) - beat).abs())
+  other = pick(edit rng, nearest.first_items(2))
+  (:event(other), accident.beat_of(other))
+}
+
+fn cause_of(accident: Accident, event: Event) -> Cause {
+  :fall(prop) = event else return :unstated
+  at = accident.chain.find(prop) else panic("only the chain falls")
+  if at == 0 { :bumped(accident.incident.dish.snack) } else { :knocked(accident.chain[at - 1]) }
+}
+
+// Gives everybody one event to tell of. The culprit is as likely as anyone to tell of the bump.
+pub fn draw_statements(edit rng: Rng, evening: Evening) -> List<Statement> {
+  falls = evening.accident.chain.map(prop => Event.fall(prop))
+  throw = falls[falls.size - 1]
+  order = [Event.crash, :sandal, :gecko] + shuffled(edit rng, falls[1..]) + [falls[0]]
+
+  var players = shuffled(edit rng, evening.rehearsal.suspects.map(suspect => suspect.person))
+  var statements = List<Statement>()
+  for at, event in order {
+    witness = if event == :crash {
+      troupe.drummer
+    } else if event == throw {
+      troupe.puppeteer
+    } else {
+      players.pop() else panic("there's a player for each other event")
+    }
+
+    (landmark, landmark_beat) = draw_landmark(edit rng, evening, event, order[..at])
+    offset = evening.accident.beat_of(event) - landmark_beat
+    cause = cause_of(evening.accident, event)
+    statements.push(Statement { witness, event, cause, landmark, offset })
+  }
+
+  statements
+}
+
+// Returns the beat that a gong or a note falls on.
+pub fn beat_in_music(rehearsal: Rehearsal, landmark: Landmark) -> Int? {
+  match landmark {
+    :gong(number) => number * music.cycle_beats
+    :note(player, gongs, nth) => {
+      suspect = try rehearsal.suspects.first_where(suspect => suspect.person == player)
+      notes_after(suspect, gongs).get(nth - 1)
+    }
+    :event(_) => none
+  }
+}
+
+// Lists the statements that lead from an event back to the music, starting with the event's own.
+pub fn trail(statements: [Statement], event: Event) -> List<Statement>? {
+  var steps = List<Statement>(), next = event
+  for _ in statements {
+    statement = try statements.first_where(statement => statement.event == next)
+    steps.push(statement)
+    :event(other) = statement.landmark else return steps
+    next = other
+  }
+
+  none
+}
+
+pub fn deduce_beat(rehearsal: Rehearsal, statements: [Statement], event: Event) -> Beat? {
+  steps = try trail(statements, event)
+  start = try beat_in_music(rehearsal, (try steps.last()).landmark)
+  Beat.of(start + steps.sum(step => step.offset))
+}
+
+// Works out the incident as a detective would. It's never shown the accident itself.
+pub fn deduce(rehearsal: Rehearsal, statements: [Statement]) -> Incident? {
+  statement = try statements.first_where(statement => statement.cause is :bumped(_))
+  (:fall(prop), :bumped(snack)) = (statement.event, statement.cause) else return none
+  Incident {
+    dish: try rehearsal.dishes.first_where(dish => dish.snack == snack),
+    bumped: try rehearsal.furniture.first_where(item => item.prop == prop),
+    beat: try deduce_beat(rehearsal, statements, statement.event),
+  }
+}
