@@ -1,0 +1,68 @@
+// Deals evenings until one makes a fair puzzle.
+import random
+import ./music
+import ./rehearsal { Incident, Rehearsal, Suspect }
+import ./staging { Accident, Evening }
+import ./testimony { Statement }
+
+pub type Mystery {
+  pub readonly rehearsal: Rehearsal,
+  pub readonly accident: Accident,
+  pub readonly statements: List<Statement>,
+  pub readonly culprit_at: Size,
+} where culprit_at < rehearsal.suspects.size
+
+pub fn Mystery.culprit(self) -> Suspect { @rehearsal.suspects[@culprit_at] }
+
+const clear_margin = 3  // In tenths of a second. Nobody's fate hangs on less.
+
+// Returns the time that the suspect had to spare on the tighter side of the bump. It's negative if
+// they didn't have enough.
+fn margin(suspect: Suspect, rehearsal: Rehearsal, incident: Incident) -> Int {
+  needed = suspect.errand(incident.dish, incident.bumped)
+  free = suspect.free_time(rehearsal.tempo, incident.beat)
+  min(free.before - needed.before, free.after - needed.after)
+}
+
+// Returns the same incident at the same point of an earlier or later cycle.
+pub fn moved(incident: Incident, cycles: Int) -> Incident {
+  Incident { ..incident, beat: incident.beat + cycles * music.cycle_beats }
+}
+
+// Whether the suspect's alibi rests on the tempo: one cycle earlier, they'd have had time.
+pub fn is_saved_by_tempo(suspect: Suspect, rehearsal: Rehearsal, incident: Incident) -> Bool {
+  not suspect.had_time(rehearsal.tempo, incident)
+    and suspect.had_time(rehearsal.tempo, moved(incident, -1))
+}
+
+// Most of the players are resting, no verdict is too close to call, and the tempo decides it: the
+// culprit couldn't have done it a cycle later, and somebody else could have a cycle earlier.
+fn is_good_puzzle(evening: Evening, culprit: Suspect) -> Bool {
+  hall = evening.rehearsal
+  incident = evening.accident.incident
+  hall.suspects.count(suspect => suspect.part.sounds_on(incident.beat)) <= 1
+    and hall.suspects.all(suspect => margin(suspect, hall, incident).abs() >= clear_margin)
+    and not culprit.had_time(hall.tempo, moved(incident, 1))
+    and hall.suspects.any(suspect => is_saved_by_tempo(suspect, hall, incident))
+}
+
+pub fn Mystery.new(seed: u64) -> Mystery {
+  var rng = random.new(seed)
+  company = staging.draw_company(edit rng)
+
+  // Choosing the culprit first keeps those with long rests from being guilty more often.
+  culprit_at = rng.below(company.size)
+  loop {
+    evening = staging.draw_evening(edit rng, company)
+    Evening { rehearsal, accident } = evening
+    if rehearsal.only_one_with_time(accident.incident) != culprit_at { continue }
+    if not is_good_puzzle(evening, rehearsal.suspects[culprit_at]) { continue }
+
+    statements = testimony.draw_statements(edit rng, evening)
+    if testimony.deduce(rehearsal, statements) != accident.incident {
+      panic("the statements lead to what happened")
+    }
+
+    return Mystery { rehearsal, accident, statements, culprit_at }
+  }
+}
