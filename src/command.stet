@@ -1,0 +1,203 @@
+// Reads what the player types. It looks for words that it knows, so a whole question works as well
+// as a terse command.
+import ./music { Beat }
+import ./props { Prop, Snack }
+import ./troupe { Person }
+
+pub type Topic =
+  | story
+  | part
+  | tempo
+  | guilt
+  | food
+  | snack(Snack)
+  | prop(Prop)
+  | pot
+  | crash
+  | sandal
+  | gecko
+  | person(Person)
+  | unknown
+
+// The ways that a line can fail to be a command.
+pub type Muddle = not_understood | everyone_at_once | bad_beat | bad_route | bad_accusation
+
+pub type Command =
+  | blank
+  | help
+  | cast
+  | tempo
+  | notes
+  | hint
+  | map
+  | give_up
+  | quit
+  | ask(who: Person?, about: Topic)
+  | look(Topic)
+  | pace(who: List<Person>, snack: Snack?, prop: Prop?)
+  | compare(who: List<Person>, at: Beat?)
+  | accuse(Person)
+  | muddled(Muddle)
+
+table person_alias(word: Str) -> Person? {
+  "flute"                          => :ratna
+  "fiddle"                         => :harjo
+  "xylophone"                      => :endang
+  "zither"                         => :wulan
+  "drum" or "drummer" or "kendang" => :tari
+  "puppeteer" or "dalang"          => :darmo
+  else                             => none
+}
+
+table thing_alias(word: Str) -> Topic? {
+  "sugar"                         => :snack(:klepon)
+  "peanut" or "sate"              => :snack(:satay)
+  "chili" or "tempe"              => :snack(:tempeh)
+  "sticky"                        => :snack(:lemper)
+  "chocolate"                     => :snack(:martabak)
+  "crumbs" or "crackers"          => :snack(:krupuk)
+  "bike"                          => :prop(:bicycle)
+  "umbrella"                      => :prop(:parasol)
+  "watermelon"                    => :prop(:melon)
+  "chair"                         => :prop(:deckchair)
+  "pot" or "rice" or "silhouette" => :pot
+  "crash"                         => :crash
+  "sandal"                        => :sandal
+  "gecko"                         => :gecko
+  else                            => none
+}
+
+table subject(word: Str) -> Topic? {
+  "part" or "parts" or "play" or "playing" or "played" or "note" or "notes" => :part
+  "rest" or "rests" or "alibi" or "where" or "instrument" or "walk" => :part
+  "tempo" or "speed" or "speeding" or "fast" or "faster" or "music" => :tempo
+  "snack" or "snacks" or "food" or "hungry" or "eat" or "ate" or "smear" => :food
+  "guilty" or "confess" or "culprit" or "sneak" or "leave" or "innocent" => :guilt
+  else => none
+}
+
+const story_words: List<Text> = [
+  "see", "saw", "hear", "heard", "notice", "noticed", "happened", "story", "know", "remember",
+]
+
+// A line with nothing but these and a name just asks for that person's story.
+const greeting_words: List<Text> = [
+  "ask", "talk", "speak", "question", "to", "with", "the", "player", "hello", "hi", "please", "i",
+  "mbah", "bu", "mas", "mbak", "pak", "dik", "ki",
+]
+
+fn words_of(line: [u8]) -> List<Text> {
+  spaced = line.map(byte => if byte.is_letter() or byte.is_digit() { byte } else { ' ' })
+  spaced.lower_ascii().words().map(word => word.utf8_lossy())
+}
+
+fn person_named(word: Str) -> Person? {
+  Person.from_name(word)
+    else Person.all.first_where(person => person.instrument == word)
+    else person_alias(word)
+}
+
+fn thing_named(word: Str) -> Topic? {
+  if Snack.from_name(word) is some(snack) { return :snack(snack) }
+  if Prop.from_name(word.trim_suffix("s")) is some(prop) { return :prop(prop) }
+  thing_alias(word)
+}
+
+fn without_repeats<T: Equal + Copy>(items: [T]) -> List<T> {
+  var result = List<T>()
+  for item in items { result.push_unique(item) }
+  result
+}
+
+fn people_in(words: [Text]) -> List<Person> {
+  without_repeats(words.filter_map(word => person_named(word)))
+}
+
+// A thing that's named outweighs a general subject, as in "how fast did the ladder fall".
+fn topic_in(words: [Text]) -> Topic? {
+  if words.filter_map(word => thing_named(word)).first() is some(thing) { return thing }
+  if words.filter_map(word => subject(word)).first() is some(topic) { return topic }
+
+  sentence = " {words.join(" ")} "
+  if [" do it ", " did it ", " it you "].any(phrase => sentence.contains(phrase)) { return :guilt }
+  none
+}
+
+// Names before "about" say who's being asked, and names after it are the topic.
+fn parse_question(words: [Text]) -> Command {
+  about = words.find_where(word => word == "about") else words.size
+  who = people_in(words[..about]).first()
+  if who is none and words.any(word => word is "everyone" | "everybody" | "all") {
+    return :muddled(:everyone_at_once)
+  }
+
+  if people_in(words[about..]).first() is some(other) { return :ask(who, :person(other)) }
+  if topic_in(words) is some(topic) { return :ask(who, topic) }
+  if words.any(word => story_words.has(word)) { return :ask(who, :story) }
+  if who is none { return :muddled(:not_understood) }
+
+  is_greeting = words.all(word => greeting_words.has(word) or person_named(word) is not none)
+  :ask(who, if is_greeting { :story } else { :unknown })
+}
+
+fn parse_look(words: [Text]) -> Command {
+  if topic_in(words) is some(topic) { return :look(topic) }
+  if people_in(words).first() is some(person) { return :look(:person(person)) }
+  if words.all(word => word is "at" | "the" | "around" | "hall" | "map") { return :map }
+  :look(:unknown)
+}
+
+fn parse_pace(words: [Text]) -> Command {
+  var snacks = List<Snack>(), props = List<Prop>()
+  for word in words {
+    match thing_named(word) {
+      some(:snack(snack)) => snacks.push_unique(snack)
+      some(:prop(prop)) => props.push_unique(prop)
+      else => {}
+    }
+  }
+
+  if snacks.size > 1 or props.size > 1 or snacks.size + props.size == 0 {
+    return :muddled(:bad_route)
+  }
+
+  :pace(people_in(words), snacks.first(), props.first())
+}
+
+fn parse_compare(words: [Text]) -> Command {
+  numbers = words.filter(word => word.bytes.any(byte => byte.is_digit()))
+  if numbers.is_empty() { return :compare(people_in(words), none) }
+  if numbers is [digits] and digits.to_int() is some(beat) and 1 <= beat <= music.last_beat {
+    return :compare(people_in(words), beat)
+  }
+
+  :muddled(:bad_beat)
+}
+
+fn parse_accusation(words: [Text]) -> Command {
+  [person] = people_in(words) else return :muddled(:bad_accusation)
+  :accuse(person)
+}
+
+pub fn parse(line: [u8]) -> Command {
+  if line.trim() == "?" { return :help }
+  if line.trim().is_empty() { return :blank }
+
+  all_words = words_of(line)
+  words = if all_words.first() is some("i" | "please") { all_words[1..] } else { all_words[..] }
+  match words {
+    ["help", ..] | ["commands"] => :help
+    ["who"] | ["cast"] | ["troupe"] | ["players"] | ["suspects"] => :cast
+    ["tempo"] => :tempo
+    ["notes"] | ["notebook"] => :notes
+    ["hint", ..] => :hint
+    ["map", ..] => :map
+    ["give", "up"] => :give_up
+    ["quit"] | ["exit"] => :quit
+    ["look" | "examine" | "inspect", ..] => parse_look(words[1..])
+    ["pace", ..] => parse_pace(words[1..])
+    ["compare" | "parts" | "lay", ..] => parse_compare(words[1..])
+    ["accuse", ..] => parse_accusation(words[1..])
+    else => parse_question(words)
+  }
+}

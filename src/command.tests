@@ -1,0 +1,46 @@
+test "a question can be terse or polite" {
+  expect parse(each("sri", "ask sri", "Talk to Bu Sri.", "Sri, what did you hear?", "ask kenong"))
+    == :ask(:sri, :story)
+  expect parse(each("sri ladder", "ASK SRI ABOUT THE LADDER", "When did the ladder fall, Sri?"))
+    == :ask(:sri, :prop(:ladder))
+  expect parse("ask the drummer about the tempo") == :ask(:tari, :tempo)
+  expect parse("Joko, did you do it?") == :ask(:joko, :guilt)
+  expect parse("Joko, where were you?") == :ask(:joko, :part)
+  expect parse("ask joko about the weather") == :ask(:joko, :unknown)
+}
+
+test "a name after 'about' is the topic, and a question needn't name its listener" {
+  expect parse("ask sri about the gong player") == :ask(:sri, :person(:karto))
+  expect parse("what about Joko’s part?") == :ask(none, :person(:joko))
+  expect parse("and the sandal?") == :ask(none, :sandal)
+}
+
+test "sticky rice is a snack, and the rice pot isn't" {
+  expect parse("look at the sticky rice") == :look(:snack(:lemper))
+  expect parse("look at the rice pot") == :look(:pot)
+  expect parse("look around") == :map
+}
+
+test "an errand has at most one snack and one piece of furniture" {
+  expect parse("pace Sri to the klepon and then the stool") == :pace([:sri], :klepon, :stool)
+  expect parse("pace ladder") == :pace([], none, :ladder)
+  expect parse(each("pace", "pace sri", "pace stool ladder", "pace satay klepon stool"))
+    == :muddled(:bad_route)
+}
+
+test "parts are compared at one beat of the piece, or at none" {
+  expect parse("compare sri and joko at beat 37") == :compare([:sri, :joko], 37)
+  expect parse("compare") == :compare([], none)
+  expect parse("compare {each("0", "81", "2+5", "3rd", "99999999999999999999")}")
+    == :muddled(:bad_beat)
+}
+
+test "an accusation has to be meant, and to name one person" {
+  expect parse(each("accuse sri", "I accuse Bu Sri, the kenong player!")) == :accuse(:sri)
+  expect parse(each("accuse", "accuse sri or joko")) == :muddled(:bad_accusation)
+  expect parse("should I accuse sri?") is not :accuse(_)
+}
+
+test "any bytes at all are read as something" (line: List<u8>) {
+  expect (parse(line) == :blank) == line.trim().is_empty()
+}
