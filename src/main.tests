@@ -1,9 +1,39 @@
 // These tests run the real main on a simulated machine.
-import server/scenarios { run_command }
+import server/scenarios { becomes_true, run_command, start_command }
 
-test "it prints its title, and explains its options" with scenarios {
-  scenarios.run(main, autostart: false, () => {
-    expect run_command("").stdout.contains("NOBODY MISSED A NOTE")
-    expect run_command("--help").stdout.contains("usage")
+fn with_game(scene: fn()) { scenarios.run(main, autostart: false, scene) }
+
+test "the end of the input ends the game, and says how to come back" with scenarios {
+  with_game(() => {
+    run = run_command("--seed 7", input: "help\n\nwho")
+    expect run.exit_code == 0 and run.stderr == ""
+    expect run.stdout.starts_with("NOBODY MISSED A NOTE\nRehearsal no. 7\n")
+    expect run.stdout.count("The suspects:") == 2
+    expect run.stdout.ends_with("run with --seed 7\n\n")
+  })
+}
+
+test "a random game can be played again from the seed that it shows" with scenarios {
+  with_game(() => {
+    first = run_command("", input: "map\n").stdout
+    seed = first.lines()[1].trim_prefix("Rehearsal no. ")
+    expect run_command("--seed {seed}", input: "map\n").stdout == first
+  })
+}
+
+test "each line is answered before the next is typed" with scenarios {
+  with_game(() => {
+    process = start_command("--seed 7", has_terminal: true)
+    process.type_text("map\n")
+    expect becomes_true(1s, () => process.terminal_output().contains("THE SCREEN"))
+    process.type_text("quit\n")
+    expect process.wait_for_exit(1s) == 0
+  })
+}
+
+test "a seed has to be a whole number that isn't negative" with scenarios {
+  with_game(() => {
+    expect run_command("--seed {each("rice", "-1")}").exit_code == 2
+    expect run_command("--help").stdout.contains("--seed")
   })
 }

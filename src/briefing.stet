@@ -1,0 +1,83 @@
+// What the game says in its own voice.
+import ./command { Muddle }
+import ./music
+import ./page
+import ./rehearsal { Rehearsal }
+import ./troupe { Person }
+
+table introduction(person: Person) -> Str {
+  :karto  => "the big gong. Sixty years, and never early or late."
+  :sri    => "the tall kettle gongs. Runs the corner shop, briskly."
+  :joko   => "the hanging gongs. Delivers parcels by day."
+  :ratna  => "the bamboo flute. A night nurse, soft of step."
+  :harjo  => "the two-string fiddle. A retired geometry teacher."
+  :endang => "the xylophone. The neighborhood's dentist."
+  :dimas  => "the rack of small gongs. Sixteen, and still growing."
+  :wulan  => "the zither. A tailor, exact to the stitch."
+  :tari   => "sets the tempo, and plays on every beat."
+  :darmo  => "the dalang. Had his hands full of hero and ogre."
+}
+
+fn cast_row(person: Person) -> Text {
+  "  {person.full_name().pad_end(12)}{person.instrument.pad_end(9)}{introduction(person)}"
+}
+
+pub fn cast(hall: Rehearsal) -> Text {
+  suspects = hall.suspects.map(suspect => cast_row(suspect.person))
+  witnesses = [troupe.drummer, troupe.puppeteer].map(person => cast_row(person))
+  page.rows(["The suspects:"] + suspects + ["Above suspicion:"] + witnesses)
+}
+
+pub fn counting() -> Text {
+  page.paragraph(
+    "The battle music is {music.last_beat} beats long. The big gong falls on beats 16, 32, 48, 64 "
+      + "and 80, and each player repeats the same part from gong to gong. But the drummer kept "
+      + "speeding up, so the same rest was shorter every time it came round."
+  )
+}
+
+pub fn opening(seed: u64, hall: Rehearsal) -> Text {
+  page.blocks([
+    "NOBODY MISSED A NOTE\nRehearsal no. {seed}",
+    page.paragraphs([
+      "Thursday night in the neighborhood hall. The Sekar Wangi troupe has never played the great "
+        + "battle better. On the screen, Gatotkaca rises through the clouds to strike the ogre "
+        + "king, and is overtaken by the enormous silhouette of a flying rice pot.",
+      "The band, being very good, finishes the piece.",
+      "\"Somebody,\" says Ki Darmo, laying down his hero, \"crept off in the dark for a snack, "
+        + "bumped the furniture on the way back, and sat down again. And I was listening: nobody "
+        + "missed a note. I am furious, and extremely proud. Find out who had the time.\"",
+    ]),
+    cast(hall),
+    counting(),
+    "Try: ask sri. Or type help.",
+  ])
+}
+
+pub const help: Str = """
+    Find what fell first, on which beat, and which snack was taken. Only one
+    player could have got there and back between two of their own notes.
+    Everybody tells the truth.
+
+      ask sri                 hear what she noticed
+      ask sri about ladder    or about her part, the tempo, a snack, a player...
+      look stool              examine furniture or snacks
+      map                     see the hall, in paces
+      tempo                   time the drummer's beats with your watch
+      pace satay stool        time that errand for everybody
+      pace sri satay stool    walk it with one player, leg by leg
+      compare                 lay the parts side by side
+      compare 37              see how long each was free before and after beat 37
+      accuse sri              name the culprit (one mistake is forgiven)
+      who, notes, hint, help, give up, quit
+
+    Whole questions work too, as in: Joko, what did you hear?
+    """
+
+pub table puzzled(muddle: Muddle) -> Str {
+  :not_understood   => "The troupe looks at you politely. Try: ask sri. Or type help."
+  :everyone_at_once => "Eight people answer at once, in perfect rhythm. Ask one at a time."
+  :bad_beat         => "Give one beat from 1 to 80. Five beats after the second gong is: compare 37"
+  :bad_route        => "Name one snack, one piece of furniture, or both, as in: pace satay stool"
+  :bad_accusation   => "Name just one player, as in: accuse sri"
+}
