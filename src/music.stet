@@ -47,6 +47,11 @@ pub fn Part.sounds_on(self, beat: Beat) -> Bool {
   beat == 0 or beat == last_beat or @notes[(beat - 1) % cycle_beats]
 }
 
+// Lists the beats of the notes in the cycle that follows this many gongs.
+pub fn Part.notes_after(self, gongs: Int) -> List<Int> {
+  List.filled_by(cycle_beats, at => gongs * cycle_beats + at + 1).filter(beat => @sounds_on(beat))
+}
+
 // The silence between two of a player's own notes.
 pub data Rest { from: Beat, to: Beat }
 

@@ -31,6 +31,22 @@ pub data Rehearsal {
   furniture: List<Furniture>,
 }
 
+pub fn Rehearsal.suspect(self, person: Person) -> Suspect? {
+  @suspects.first_where(suspect => suspect.person == person)
+}
+
+pub fn Rehearsal.dish(self, snack: Snack) -> Dish? {
+  @dishes.first_where(dish => dish.snack == snack)
+}
+
+pub fn Rehearsal.piece(self, prop: Prop) -> Furniture? {
+  @furniture.first_where(item => item.prop == prop)
+}
+
+pub fn Rehearsal.is_present(self, person: Person) -> Bool {
+  person == troupe.drummer or person == troupe.puppeteer or @suspect(person) is not none
+}
+
 // Somebody took a snack from this dish, and then bumped this piece of furniture on this beat.
 pub data Incident { dish: Dish, bumped: Furniture, beat: Beat }
 

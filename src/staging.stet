@@ -19,6 +19,8 @@ pub fn Accident.beat_of(self, event: Event) -> Beat {
   happening.beat
 }
 
+pub fn Accident.thrower(self) -> Prop { @chain[@chain.size - 1] }
+
 pub data Evening { rehearsal: Rehearsal, accident: Accident }
 
 pub const suspect_count = 6

@@ -21,18 +21,10 @@ pub type Cause =
 // The event came `offset` beats after the landmark, or before it if that's negative.
 pub data Statement { witness: Person, event: Event, cause: Cause, landmark: Landmark, offset: Int }
 
-// Lists a player's notes in the cycle that follows this many gongs.
-fn notes_after(player: Suspect, gongs: Int) -> List<Int> {
-  start = gongs * music.cycle_beats
-  List
-    .filled_by(music.cycle_beats, at => start + at + 1)
-    .filter(beat => player.part.sounds_on(beat))
-}
-
 // Returns the player's nearest note in the same cycle, and its beat.
 fn note_near(player: Suspect, beat: Beat) -> (Landmark, Int) {
   gongs = (beat - 1) / music.cycle_beats
-  notes = notes_after(player, gongs)
+  notes = player.part.notes_after(gongs)
   at = notes.find_min_by(note => (note - beat).abs()) else panic("each part has a note")
   (:note(player.person, gongs, at + 1), notes[at])
 }
@@ -53,7 +45,9 @@ fn draw_landmark(edit rng: Rng, evening: Evening, event: Event, timed: [Event]) 
   // Nobody times the bump itself by the music, which would give the game away.
   is_bump = event == :fall(accident.incident.bumped.prop)
   if event == :gecko or (not is_bump and rng.below(5) == 0) {
-    return note_near(pick(edit rng, evening.rehearsal.suspects), beat)
+    // The gong's notes are landmarks already, under their own name.
+    players = evening.rehearsal.suspects.filter(suspect => suspect.person != :karto)
+    return note_near(pick(edit rng, players), beat)
   }
 
   nearest = timed.sorted_by(other => (accident.beat_of(other) - beat).abs())
@@ -70,7 +64,7 @@ fn cause_of(accident: Accident, event: Event) -> Cause {
 // Gives everybody one event to tell of. The culprit is as likely as anyone to tell of the bump.
 pub fn draw_statements(edit rng: Rng, evening: Evening) -> List<Statement> {
   falls = evening.accident.chain.map(prop => Event.fall(prop))
-  throw = falls[falls.size - 1]
+  throw = Event.fall(evening.accident.thrower())
   order = [Event.crash, :sandal, :gecko] + shuffled(edit rng, falls[1..]) + [falls[0]]
 
   var players = shuffled(edit rng, evening.rehearsal.suspects.map(suspect => suspect.person))
@@ -97,10 +91,8 @@ pub fn draw_statements(edit rng: Rng, evening: Evening) -> List<Statement> {
 pub fn beat_in_music(rehearsal: Rehearsal, landmark: Landmark) -> Int? {
   match landmark {
     :gong(number) => number * music.cycle_beats
-    :note(player, gongs, nth) => {
-      suspect = try rehearsal.suspects.first_where(suspect => suspect.person == player)
-      notes_after(suspect, gongs).get(nth - 1)
-    }
+    :note(player, gongs, nth) =>
+      (try rehearsal.suspect(player)).part.notes_after(gongs).get(nth - 1)
     :event(_) => none
   }
 }
@@ -129,8 +121,8 @@ pub fn deduce(rehearsal: Rehearsal, statements: [Statement]) -> Incident? {
   statement = try statements.first_where(statement => statement.cause is :bumped(_))
   (:fall(prop), :bumped(snack)) = (statement.event, statement.cause) else return none
   Incident {
-    dish: try rehearsal.dishes.first_where(dish => dish.snack == snack),
-    bumped: try rehearsal.furniture.first_where(item => item.prop == prop),
+    dish: try rehearsal.dish(snack),
+    bumped: try rehearsal.piece(prop),
     beat: try deduce_beat(rehearsal, statements, statement.event),
   }
 }
