@@ -157,9 +157,7 @@ fn parse_pace(words: [Text]) -> Command {
     }
   }
 
-  if snacks.size > 1 or props.size > 1 or snacks.size + props.size == 0 {
-    return :muddled(:bad_route)
-  }
+  if snacks.size > 1 or props.size > 1 { return :muddled(:bad_route) }
 
   :pace(people_in(words), snacks.first(), props.first())
 }

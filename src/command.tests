@@ -24,8 +24,7 @@ test "sticky rice is a snack, and the rice pot isn't" {
 test "an errand has at most one snack and one piece of furniture" {
   expect parse("pace Sri to the klepon and then the stool") == :pace([:sri], :klepon, :stool)
   expect parse("pace ladder") == :pace([], none, :ladder)
-  expect parse(each("pace", "pace sri", "pace stool ladder", "pace satay klepon stool"))
-    == :muddled(:bad_route)
+  expect parse(each("pace stool ladder", "pace satay klepon stool")) == :muddled(:bad_route)
 }
 
 test "parts are compared at one beat of the piece, or at none" {

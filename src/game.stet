@@ -1,10 +1,14 @@
 // One investigation, which answers a line at a time.
 import ./briefing
+import ./charts
 import ./command { Topic }
 import ./floor_plan
 import ./interview
+import ./music { Beat }
 import ./mystery { Mystery }
 import ./page
+import ./props { Prop, Snack }
+import ./rehearsal { Suspect }
 import ./scenery
 import ./troupe { Person }
 
@@ -32,6 +36,43 @@ fn Game.ask(edit self, who: Person?, topic: Topic) -> Text {
   answer.text
 }
 
+// Says why this person can't be treated as a suspect, if they can't.
+fn Game.exemption(self, person: Person) -> Text? {
+  if @mystery.rehearsal.suspect(person) is not none { return none }
+  scenery.absence(@mystery.rehearsal, :person(person))
+    else "{person.full_name()} was busy on every beat, in full view, and isn't a suspect."
+}
+
+// Naming nobody means everybody.
+fn Game.suspects_among(self, who: [Person]) -> List<Suspect> {
+  @mystery.rehearsal.suspects.filter(suspect => who.is_empty() or who.has(suspect.person))
+}
+
+fn Game.pace(self, who: [Person], snack: Snack?, prop: Prop?) -> Text {
+  hall = @mystery.rehearsal
+  if who.filter_map(person => @exemption(person)).first() is some(text) { return text }
+  if snack is some(named) and scenery.absence(hall, :snack(named)) is some(text) { return text }
+  if prop is some(named) and scenery.absence(hall, :prop(named)) is some(text) { return text }
+
+  walkers = @suspects_among(who)
+  dish = if snack is some(named) { hall.dish(named) } else { none }
+  piece = if prop is some(named) { hall.piece(named) } else { none }
+  match (dish, piece) {
+    (some(first), some(second)) => charts.errand(walkers, first, second)
+    (some(only), none) => charts.stroll(walkers, only.snack.name, only.spot)
+    (none, some(only)) => charts.stroll(walkers, only.prop.name, only.spot)
+    (none, none) => briefing.puzzled(:bad_route)
+  }
+}
+
+fn Game.compare(self, who: [Person], at: Beat?) -> Text {
+  if who.filter_map(person => @exemption(person)).first() is some(text) { return text }
+
+  tempo = @mystery.rehearsal.tempo
+  beat = at else return charts.parts(@suspects_among(who), tempo)
+  charts.parts_around(@suspects_among(who), tempo, beat)
+}
+
 fn Game.quit(edit self) -> Text {
   @outcome = :abandoned
   "The rice pot keeps its secret. To come back to it, run with --seed {@seed}"
@@ -46,6 +87,8 @@ pub fn Game.respond(edit self, line: [u8]) -> Text {
     :tempo => interview.tempo_table(@mystery.rehearsal.tempo)
     :ask(who, topic) => @ask(who, topic)
     :look(topic) => interview.look(@mystery, topic)
+    :pace(who, snack, prop) => @pace(who, snack, prop)
+    :compare(who, at) => @compare(who, at)
     :quit => @quit()
     :muddled(muddle) => briefing.puzzled(muddle)
     else => briefing.puzzled(:not_understood)

@@ -33,3 +33,13 @@ test "only the furniture that was bumped has a smear" (seed: u64) {
       == (item == incident.bumped)
   }
 }
+
+test "only tonight's suspects are paced and compared, and only to places in the hall" {
+  expect reply(3, each("pace harjo satay stool", "compare sri harjo"))
+    .starts_with("Pak Harjo couldn't")
+  expect reply(3, each("pace tari stool", "compare drums 37")).starts_with("Bu Tari was busy")
+  expect reply(3, "pace satay melon").starts_with("There's no melon")
+  expect reply(3, each("pace", "pace sri")) == briefing.puzzled(:bad_route)
+  expect reply(3, "compare sri joko 37").contains("Joko")
+  expect not reply(3, "compare sri joko 37").contains("Karto")
+}
