@@ -9,10 +9,11 @@ import ./mystery { Mystery }
 import ./page
 import ./props { Prop, Snack }
 import ./rehearsal { Suspect }
+import ./retelling
 import ./scenery
 import ./troupe { Person }
 
-pub type Outcome = open | abandoned
+pub type Outcome = open | revealed | abandoned
 
 pub type Game {
   seed: u64,
@@ -73,6 +74,11 @@ fn Game.compare(self, who: [Person], at: Beat?) -> Text {
   charts.parts_around(@suspects_among(who), tempo, beat)
 }
 
+fn Game.give_up(edit self) -> Text {
+  @outcome = :revealed
+  retelling.beat_by_beat(@mystery)
+}
+
 fn Game.quit(edit self) -> Text {
   @outcome = :abandoned
   "The rice pot keeps its secret. To come back to it, run with --seed {@seed}"
@@ -89,6 +95,7 @@ pub fn Game.respond(edit self, line: [u8]) -> Text {
     :look(topic) => interview.look(@mystery, topic)
     :pace(who, snack, prop) => @pace(who, snack, prop)
     :compare(who, at) => @compare(who, at)
+    :give_up => @give_up()
     :quit => @quit()
     :muddled(muddle) => briefing.puzzled(muddle)
     else => briefing.puzzled(:not_understood)
