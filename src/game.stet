@@ -2,28 +2,32 @@
 import ./briefing
 import ./charts
 import ./command { Topic }
+import ./finale
 import ./floor_plan
+import ./inquest { Inquest }
 import ./interview
 import ./music { Beat }
 import ./mystery { Mystery }
 import ./page
 import ./props { Prop, Snack }
 import ./rehearsal { Suspect }
-import ./retelling
 import ./scenery
 import ./troupe { Person }
-
-pub type Outcome = open | revealed | abandoned
 
 pub type Game {
   seed: u64,
   mystery: Mystery,
+  inquest: Inquest,
   speaker: Person = troupe.puppeteer,  // who answers a question that names nobody
   heard: List<Person> = [],
-  pub readonly outcome: Outcome = :open,
 }
 
-pub fn Game.new(seed: u64) -> Game { Game { seed, mystery: Mystery(seed) } }
+pub fn Game.new(seed: u64) -> Game {
+  mystery = Mystery(seed)
+  Game { seed, inquest: Inquest(mystery.culprit().person), mystery }
+}
+
+pub fn Game.is_over(self) -> Bool { @inquest.outcome != :open }
 
 pub fn Game.opening(self) -> Text { briefing.opening(@seed, @mystery.rehearsal) }
 
@@ -74,17 +78,43 @@ fn Game.compare(self, who: [Person], at: Beat?) -> Text {
   charts.parts_around(@suspects_among(who), tempo, beat)
 }
 
+fn Game.confession(self) -> Text {
+  page.blocks([
+    finale.owning_up(@inquest.culprit),
+    finale.solution(@mystery),
+    "NOT SOLVED, this time. There's another rehearsal next Thursday.",
+  ])
+}
+
+fn Game.accuse(edit self, person: Person) -> Text {
+  if @exemption(person) is some(text) { return text }
+
+  accused = @mystery.rehearsal.suspect(person) else panic("whoever isn't exempt is a suspect")
+  match @inquest.accuse(person) {
+    :guilty => page.blocks([
+      finale.caught(person),
+      finale.solution(@mystery),
+      finale.send_off(@inquest.cleared is none),
+    ])
+    :cleared => page.blocks([finale.rebuttal(@mystery, accused), "You may accuse once more."])
+    :cleared_already => "{person.full_name()} has been cleared, and is still drinking the tea."
+    :last_mistake => page.blocks([finale.rebuttal(@mystery, accused), @confession()])
+  }
+}
+
 fn Game.give_up(edit self) -> Text {
-  @outcome = :revealed
-  retelling.beat_by_beat(@mystery)
+  @inquest.give_up()
+  @confession()
 }
 
 fn Game.quit(edit self) -> Text {
-  @outcome = :abandoned
+  @inquest.abandon()
   "The rice pot keeps its secret. To come back to it, run with --seed {@seed}"
 }
 
 pub fn Game.respond(edit self, line: [u8]) -> Text {
+  require not @is_over()
+
   match command.parse(line) {
     :blank => ""
     :help => page.blocks([briefing.help, briefing.counting()])
@@ -95,6 +125,7 @@ pub fn Game.respond(edit self, line: [u8]) -> Text {
     :look(topic) => interview.look(@mystery, topic)
     :pace(who, snack, prop) => @pace(who, snack, prop)
     :compare(who, at) => @compare(who, at)
+    :accuse(person) => @accuse(person)
     :give_up => @give_up()
     :quit => @quit()
     :muddled(muddle) => briefing.puzzled(muddle)

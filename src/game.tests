@@ -43,3 +43,48 @@ test "only tonight's suspects are paced and compared, and only to places in the 
   expect reply(3, "compare sri joko 37").contains("Joko")
   expect not reply(3, "compare sri joko 37").contains("Karto")
 }
+
+fn innocents(game: Game) -> List<Person> {
+  people = game.mystery.rehearsal.suspects.map(suspect => suspect.person)
+  people.filter(person => person != game.mystery.culprit().person)
+}
+
+test "accusing the culprit wins, and brings the whole story" (seed: u64) {
+  var game = Game(seed)
+  ending = game.respond("accuse {game.mystery.culprit().person.name}")
+  expect game.inquest.outcome == :solved
+  expect ending.contains("BUMP") and ending.ends_with("You didn't miss a note either.")
+  expect ending.words()
+    .list()
+    .join(" ")
+    .contains("That's beat {game.mystery.accident.incident.beat}.")
+}
+
+test "one mistake is forgiven, even if it's repeated, and a second ends the game" (seed: u64) {
+  var game = Game(seed)
+  others = innocents(game)
+  expect game.respond("accuse {others[0].name}").ends_with("You may accuse once more.")
+  expect game.respond("accuse {others[0].name}").contains("has been cleared")
+  expect not game.is_over()
+
+  if each(true, false) {
+    expect game.respond("accuse {others[1].name}").contains("NOT SOLVED")
+    expect game.inquest.outcome == :confessed
+  } else {
+    expect game.respond("accuse {game.mystery.culprit().person.name}").contains("a little late")
+    expect game.inquest.outcome == :solved
+  }
+}
+
+test "an accusation that makes no sense costs nothing" {
+  var game = Game(3)
+  _ = game.respond(
+    each("accuse", "accuse tari", "accuse harjo", "accuse sri joko", "accuse ladder")
+  )
+  expect game.inquest == Game(3).inquest
+}
+
+test "giving up tells the story, and quitting doesn't" {
+  expect reply(3, "give up").contains("HOW IT HAPPENED")
+  expect reply(3, "quit") == "The rice pot keeps its secret. To come back to it, run with --seed 3"
+}

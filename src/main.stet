@@ -21,7 +21,7 @@ fn play(seed: u64) {
   var game = Game(seed)
   is_typed = Terminal.is_terminal(:input) and Terminal.is_terminal(:output)
   say(game.opening())
-  while game.outcome == :open {
+  while not game.is_over() {
     if is_typed { io.write_stdout("> ") }
     line = io.read_stdin_line(system.no_limit)
     if is_typed { Console.print("") }

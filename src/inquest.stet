@@ -1,0 +1,37 @@
+// Decides how the game ends.
+import ./troupe { Person }
+
+pub type Outcome = open | solved | confessed | abandoned
+
+// What comes of an accusation.
+pub type Ruling = guilty | cleared | cleared_already | last_mistake
+
+pub type Inquest {
+  pub readonly culprit: Person,
+  pub readonly cleared: Person? = none,  // the one mistake that's forgiven
+  pub readonly outcome: Outcome = :open,
+}
+
+pub fn Inquest.new(culprit: Person) -> Inquest { Inquest { culprit } }
+
+pub fn Inquest.accuse(edit self, person: Person) -> Ruling {
+  require @outcome == :open
+
+  if person == @culprit {
+    @outcome = :solved
+    return :guilty
+  }
+
+  if @cleared == person { return :cleared_already }
+  if @cleared is none {
+    @cleared = person
+    return :cleared
+  }
+
+  @outcome = :confessed
+  :last_mistake
+}
+
+pub fn Inquest.give_up(edit self) { @outcome = :confessed }
+
+pub fn Inquest.abandon(edit self) { @outcome = :abandoned }
