@@ -8,6 +8,7 @@ import ./inquest { Inquest }
 import ./interview
 import ./music { Beat }
 import ./mystery { Mystery }
+import ./notebook { Notebook }
 import ./page
 import ./props { Prop, Snack }
 import ./rehearsal { Suspect }
@@ -19,7 +20,7 @@ pub type Game {
   mystery: Mystery,
   inquest: Inquest,
   speaker: Person = troupe.puppeteer,  // who answers a question that names nobody
-  heard: List<Person> = [],
+  notebook: Notebook = Notebook(),
 }
 
 pub fn Game.new(seed: u64) -> Game {
@@ -37,7 +38,7 @@ fn Game.ask(edit self, who: Person?, topic: Topic) -> Text {
 
   @speaker = speaker
   answer = interview.answer(@mystery, speaker, topic)
-  if answer.has_testified { @heard.push_unique(speaker) }
+  if answer.has_testified { @notebook.record(speaker) }
   answer.text
 }
 
@@ -94,7 +95,7 @@ fn Game.accuse(edit self, person: Person) -> Text {
     :guilty => page.blocks([
       finale.caught(person),
       finale.solution(@mystery),
-      finale.send_off(@inquest.cleared is none),
+      finale.send_off(@inquest.cleared is none and not @notebook.has_had_hint),
     ])
     :cleared => page.blocks([finale.rebuttal(@mystery, accused), "You may accuse once more."])
     :cleared_already => "{person.full_name()} has been cleared, and is still drinking the tea."
@@ -125,10 +126,11 @@ pub fn Game.respond(edit self, line: [u8]) -> Text {
     :look(topic) => interview.look(@mystery, topic)
     :pace(who, snack, prop) => @pace(who, snack, prop)
     :compare(who, at) => @compare(who, at)
+    :notes => @notebook.show(@mystery)
+    :hint => @notebook.hint(@mystery)
     :accuse(person) => @accuse(person)
     :give_up => @give_up()
     :quit => @quit()
     :muddled(muddle) => briefing.puzzled(muddle)
-    else => briefing.puzzled(:not_understood)
   }
 }

@@ -88,3 +88,31 @@ test "giving up tells the story, and quitting doesn't" {
   expect reply(3, "give up").contains("HOW IT HAPPENED")
   expect reply(3, "quit") == "The rice pot keeps its secret. To come back to it, run with --seed 3"
 }
+
+test "the notebook holds only what has been heard, once each" {
+  var game = Game(3)
+  expect game.respond("notes").starts_with("Still to hear: Karto, Sri, Joko,")
+  for line in ["karto", "ask karto about the sandal", "ask sri about her part"] {
+    _ = game.respond(line)
+  }
+
+  expect game.respond("notes") == """
+    Karto:  The sandal landed two beats after the crash came.
+    Still to hear: Sri, Joko, Ratna, Endang, Dimas, Tari and Darmo.
+    """
+}
+
+test "hints lead to the errand and its beat, and spoil a flawless finish" (seed: u64) {
+  var game = Game(seed)
+  incident = game.mystery.accident.incident
+  expect game.respond("hint").ends_with("karto")
+  for person in Person.all { _ = game.respond(person.name) }
+
+  expect game.respond("hint").starts_with("Never mind")
+  expect game.respond("hint").starts_with("The errand was to the {incident.dish.snack.name}")
+  for _ in 0..2 {
+    expect game.respond("hint").ends_with("compare {incident.beat}")
+  }
+
+  expect game.respond("accuse {game.inquest.culprit.name}").contains("a little late")
+}

@@ -1,0 +1,76 @@
+// What the detective has heard, and help with what to do next.
+import ./finale
+import ./interview
+import ./mystery { Mystery }
+import ./page
+import ./speech
+import ./troupe { Person }
+
+pub type Notebook {
+  heard: List<Person> = [],
+  next_hint: Hint = :method,
+  pub readonly has_had_hint: Bool = false,
+}
+
+type Hint = method | errand | beat
+
+pub fn Notebook.new() -> Notebook { Notebook {} }
+
+pub fn Notebook.record(edit self, witness: Person) { @heard.push_unique(witness) }
+
+// They're listed in the troupe's order, since the statements' own order ends with the bump.
+fn Notebook.unheard(self, mystery: Mystery) -> List<Text> {
+  people = Person.all.filter(person => mystery.rehearsal.is_present(person))
+  people.filter(person => not @heard.has(person)).map(person => Text(person.called))
+}
+
+pub fn Notebook.show(self, mystery: Mystery) -> Text {
+  var lines = @heard.map(witness => {
+    facts = speech.facts(interview.statement_by(mystery, witness))
+    page.hanging("{witness.called}:".pad_end(8), facts)
+  })
+
+  unheard = @unheard(mystery)
+  if not unheard.is_empty() {
+    lines.push(page.paragraph("Still to hear: {page.listed(unheard)}."))
+  }
+
+  page.rows(lines)
+}
+
+// Each hint gives away more than the last, but none names the culprit.
+pub fn Notebook.hint(edit self, mystery: Mystery) -> Text {
+  @has_had_hint = true
+  unheard = @unheard(mystery)
+  if unheard.first() is some(name) {
+    return page.paragraph(
+      "Everybody heard something, and you haven't yet asked {page.listed(unheard)}. "
+        + "Try: ask {name.lower_ascii()}"
+    )
+  }
+
+  incident = mystery.accident.incident
+  snack = incident.dish.snack.name
+  prop = incident.bumped.prop.name
+  match @next_hint {
+    :method => {
+      @next_hint = :errand
+      page.paragraph(
+        "Never mind who was resting at the crash: by then it was all up to the furniture. Find the "
+          + "one thing in your notes that was bumped by hand, and look for a snack to match its smear."
+      )
+    }
+    :errand => {
+      @next_hint = :beat
+      page.paragraph(
+        "The errand was to the {snack}, and home by way of the {prop}. To find its beat, follow "
+          + "the {prop} through your notes until you reach a gong or a note, and count from there."
+      )
+    }
+    :beat => page.blocks([
+      finale.reckoning(mystery),
+      "Only one player HAD what the errand NEEDS, both before and after. Try:\n"
+        + "  pace {snack} {prop}\n  compare {incident.beat}",
+    ])
+  }
+}
