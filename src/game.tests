@@ -116,3 +116,29 @@ test "hints lead to the errand and its beat, and spoil a flawless finish" (seed:
 
   expect game.respond("accuse {game.inquest.culprit.name}").contains("a little late")
 }
+
+const vocabulary: List<Text> = [
+  "ask", "about", "look", "pace", "compare", "accuse", "hint", "notes", "help", "who", "map",
+  "tempo", "part", "snacks", "pot", "crash", "sandal", "gecko", "guilty", "everyone", "1", "37",
+  "80", "é",
+]
+
+fn every_word() -> List<Text> {
+  vocabulary
+    + Person.all.map(person => Text(person.name))
+    + Prop.all.map(prop => Text(prop.name))
+    + Snack.all.map(snack => Text(snack.name))
+}
+
+test "any two words get an answer that fits the terminal" (seed: u64) {
+  set_time_limit(120s)
+  start = Game(seed)
+  expect start.opening().lines().all(line => line.size < 80)
+  for first in every_word() {
+    for second in every_word() {
+      var game = copy start
+      answer = game.respond("{first} {second}")
+      expect not answer.is_empty() and answer.lines().all(line => line.size < 80)
+    }
+  }
+}

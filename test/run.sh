@@ -1,5 +1,23 @@
 #!/bin/sh
-# Tries the built program, $PROGRAM.
+# Plays the built program, $PROGRAM.
 set -e
 
-"$PROGRAM" < /dev/null | grep -q 'NOBODY MISSED A NOTE'
+# The example in README.md.
+printf '%s\n' 'ask ratna' 'look snacks' 'pace klepon ladder' 'compare 41' 'accuse ratna' > moves
+"$PROGRAM" --seed 3 < moves > game
+grep -q 'smear of palm' game
+grep -q '^SOLVED, with no hints' game
+
+# The same seed and moves give the same game.
+"$PROGRAM" --seed 3 < moves | cmp - game
+
+# The smallest and largest seeds, and a random one, all have a solution.
+for options in '--seed 0' '--seed 18446744073709551615' ''; do
+  echo 'give up' | "$PROGRAM" $options | grep -q 'RICE'
+done
+
+# A megabyte of nonsense and bytes that aren't text are just not understood.
+{ head -c 1000000 /dev/zero | tr '\0' x; printf '\n\377\376\000\naccuse ratna\n'; } > noise
+"$PROGRAM" --seed 3 < noise > game
+[ "$(grep -c 'looks at you politely' game)" = 2 ]
+grep -q '^SOLVED, with no hints' game
