@@ -22,6 +22,7 @@ pub type Game {
   speaker: Person = troupe.puppeteer,  // who answers a question that names nobody
   notebook: Notebook = Notebook(),
 }
+  claim @inquest.culprit == @mystery.culprit().person
 
 pub fn Game.new(seed: u64) -> Game {
   mystery = Mystery(seed)
@@ -115,6 +116,13 @@ fn Game.quit(edit self) -> Text {
 
 pub fn Game.respond(edit self, line: [u8]) -> Text {
   require not @is_over()
+
+  // The game is won by accusing the culprit, and in no other way.
+  claim (@inquest.outcome == :solved) == (command.parse(line) == :accuse(@mystery.culprit().person))
+
+  // The mystery never changes under the detective, and a line that's muddled costs nothing.
+  claim @mystery == old @mystery
+  claim if command.parse(line) is :muddled(_) { identical(self, old self) }
 
   match command.parse(line) {
     :blank => ""

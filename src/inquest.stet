@@ -11,11 +11,23 @@ pub type Inquest {
   pub readonly cleared: Person? = none,  // the one mistake that's forgiven
   pub readonly outcome: Outcome = :open,
 }
+  // The culprit is never cleared.
+  claim @cleared != @culprit
 
 pub fn Inquest.new(culprit: Person) -> Inquest { Inquest { culprit } }
 
 pub fn Inquest.accuse(edit self, person: Person) -> Ruling {
   require @outcome == :open
+
+  // Naming the culprit wins, and nothing else does.
+  claim (@outcome == :solved) == (person == @culprit)
+  claim (result == :guilty) == (person == @culprit)
+  claim @culprit == old @culprit
+
+  // The game is lost only by naming a second innocent player.
+  claim (@outcome == :confessed)
+    == (person != @culprit and old @cleared is some(first) and first != person)
+  claim if result == :cleared { @cleared == person }
 
   if person == @culprit {
     @outcome = :solved

@@ -23,10 +23,44 @@ pub fn Tempo.length_of(self, beat: Beat) -> BeatLength {
   @lengths[(beat - 1) / stretch_beats]
 }
 
+// When a beat sounds: the first eight beats have the first length, the next eight the second, and
+// so on.
+pub spec fn sounds_at(tempo: Tempo, beat: Int) -> Int {
+  if beat <= 0 or beat > 80 {
+    0
+  } else {
+    sounds_at(tempo, beat - 1) + tempo.lengths[(beat - 1) / 8]
+  }
+}
+
+// A later beat always sounds later.
+pub proof fn time_runs_forward(tempo: Tempo, from: Int, to: Int) {
+  require 0 <= from <= to <= last_beat
+  claim sounds_at(tempo, to) - sounds_at(tempo, from) >= to - from
+
+  if from < to { time_runs_forward(tempo, from, to - 1) }
+}
+
+// The same rest is shorter one cycle later.
+pub proof fn rests_shrink(tempo: Tempo, from: Int, to: Int) {
+  require 0 <= from < to <= last_beat - cycle_beats
+  claim sounds_at(tempo, to + cycle_beats) - sounds_at(tempo, from + cycle_beats)
+    < sounds_at(tempo, to) - sounds_at(tempo, from)
+
+  if from < to - 1 { rests_shrink(tempo, from, to - 1) }
+}
+
 // Returns the time from the opening note to this beat.
 pub fn Tempo.time_of(self, beat: Beat) -> Tenths {
+  claim result == sounds_at(self, beat)
+
   var total = 0
-  for passed in 0..beat { total += @length_of(passed + 1) }
+  for passed in 0..beat {
+    invariant total == sounds_at(self, passed)
+
+    total += @length_of(passed + 1)
+  }
+
   total
 }
 

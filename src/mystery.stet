@@ -1,7 +1,7 @@
 // Deals evenings until one makes a fair puzzle.
 import random
 import ./music
-import ./rehearsal { Incident, Rehearsal, Suspect }
+import ./rehearsal { Incident, Rehearsal, Suspect, misses_no_note }
 import ./staging { Accident, Evening }
 import ./testimony { Statement }
 
@@ -11,6 +11,12 @@ pub type Mystery {
   pub readonly statements: List<Statement>,
   pub readonly culprit_at: Size,
 } where culprit_at < rehearsal.suspects.size
+  // The culprit could have done it without missing a note, and nobody else could.
+  claim every at, suspect in @rehearsal.suspects {
+    misses_no_note(suspect, @rehearsal.tempo, @accident.incident) == (at == @culprit_at)
+  }
+  // The statements are enough to work out what happened.
+  claim testimony.deduce(@rehearsal, @statements) == @accident.incident
 
 pub fn Mystery.culprit(self) -> Suspect { @rehearsal.suspects[@culprit_at] }
 

@@ -1,5 +1,5 @@
 // What anybody in the hall can see or measure, and who that leaves time for an errand.
-import ./music { Beat, Part, Tempo, Tenths }
+import ./music { Beat, Part, Tempo, Tenths, sounds_at }
 import ./props { Prop, Snack }
 import ./troupe { Person }
 
@@ -71,7 +71,42 @@ pub fn Suspect.free_time(self, tempo: Tempo, beat: Beat) -> Span {
   Span { before: tempo.between(rest.from, beat), after: tempo.between(beat, rest.to) }
 }
 
+// Going as fast as they can, the suspect is away from their seat between these two times.
+spec fn leaves_at(suspect: Suspect, tempo: Tempo, incident: Incident) -> Int {
+  walked = paces(suspect.seat, incident.dish.spot) + paces(incident.dish.spot, incident.bumped.spot)
+  sounds_at(tempo, incident.beat)
+    - walked * suspect.person.stride
+    - incident.dish.snack.serving_time
+}
+
+spec fn returns_at(suspect: Suspect, tempo: Tempo, incident: Incident) -> Int {
+  sounds_at(tempo, incident.beat)
+    + paces(incident.bumped.spot, suspect.seat) * suspect.person.stride
+}
+
+// The suspect is away only during the piece, and has no note at the bump or while they're away.
+pub spec fn misses_no_note(suspect: Suspect, tempo: Tempo, incident: Incident) -> Bool {
+  gone = leaves_at(suspect, tempo, incident)
+  back = returns_at(suspect, tempo, incident)
+  0 <= gone
+    and back <= sounds_at(tempo, music.last_beat)
+    and not suspect.part.sounds_on(incident.beat)
+    and every beat in 0..=music.last_beat {
+      if suspect.part.sounds_on(beat) { not (gone < sounds_at(tempo, beat) < back) }
+    }
+}
+
 pub fn Suspect.had_time(self, tempo: Tempo, incident: Incident) -> Bool {
+  claim result == misses_no_note(self, tempo, incident)
+
+  prove every from in 0..=music.last_beat {
+    every to in from..=music.last_beat {
+      sounds_at(tempo, to) - sounds_at(tempo, from) >= to - from
+    }
+  } by {
+    music.time_runs_forward(tempo, from, to)
+  }
+
   needed = @errand(incident.dish, incident.bumped)
   free = @free_time(tempo, incident.beat)
   needed.before <= free.before and needed.after <= free.after
@@ -79,6 +114,11 @@ pub fn Suspect.had_time(self, tempo: Tempo, incident: Incident) -> Bool {
 
 // Returns the position of the suspect who had time, unless there are several or there's none.
 pub fn Rehearsal.only_one_with_time(self, incident: Incident) -> Int? {
+  claim if result is some(only) {
+    0 <= only < @suspects.size
+      and every at, suspect in @suspects { suspect.had_time(@tempo, incident) == (at == only) }
+  }
+
   first = try @suspects.find_where(suspect => suspect.had_time(@tempo, incident))
   for other in first + 1..@suspects.size {
     if @suspects[other].had_time(@tempo, incident) { return none }
