@@ -55,12 +55,7 @@ pub fn Tempo.time_of(self, beat: Beat) -> Tenths {
   claim result == sounds_at(self, beat)
 
   var total = 0
-  for passed in 0..beat {
-    invariant total == sounds_at(self, passed)
-
-    total += @length_of(passed + 1)
-  }
-
+  for passed in 0..beat { total += @length_of(passed + 1) }
   total
 }
 

@@ -99,6 +99,7 @@ pub spec fn misses_no_note(suspect: Suspect, tempo: Tempo, incident: Incident) -
 pub fn Suspect.had_time(self, tempo: Tempo, incident: Incident) -> Bool {
   claim result == misses_no_note(self, tempo, incident)
 
+  // Time runs forward, so only the nearest note on each side can be missed.
   prove every from in 0..=music.last_beat {
     every to in from..=music.last_beat {
       sounds_at(tempo, to) - sounds_at(tempo, from) >= to - from
