@@ -78,6 +78,7 @@ table subject(word: Str) -> Topic? {
 
 const story_words: List<Text> = [
   "see", "saw", "hear", "heard", "notice", "noticed", "happened", "story", "know", "remember",
+  "when", "time", "furniture", "fell", "bump", "bumped",
 ]
 
 // A line with nothing but these and a name just asks for that person's story.

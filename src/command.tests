@@ -3,6 +3,7 @@ test "a question can be terse or polite" {
     == :ask(:sri, :story)
   expect parse(each("sri ladder", "ASK SRI ABOUT THE LADDER", "When did the ladder fall, Sri?"))
     == :ask(:sri, :prop(:ladder))
+  expect parse(each("Sri, when was it?", "ask sri about the furniture")) == :ask(:sri, :story)
   expect parse("ask the drummer about the tempo") == :ask(:tari, :tempo)
   expect parse("Joko, did you do it?") == :ask(:joko, :guilt)
   expect parse("Joko, where were you?") == :ask(:joko, :part)
