@@ -13,3 +13,21 @@
 5. Beats, seconds and paces agree wherever I meet them, and the drummer only ever speeds up.
 6. If I accuse the right player I win, and an innocent player is never blamed.
 7. The same seed gives the same mystery, and a line that isn't understood costs me nothing.
+
+## Other rules
+- A note takes no time. A player may leave on one note, and sit down on the next.
+- The snack comes before the bump, and the first piece of furniture falls on the beat of the bump.
+- People walk across and down, never diagonally, and nothing blocks the way.
+- The gong, kenong and kempul players always come, with three of the five melody players. Each of
+  the six is as likely as the others to be guilty. The drummer and the puppeteer never are.
+- Nobody makes or misses the errand by less than 0.3 s, and at most one suspect has a note on the
+  beat of the bump.
+- The tempo always matters: the culprit couldn't have done it one cycle later, and some innocent
+  player could have one cycle earlier.
+- The bump is never timed directly by the music, so finding its beat takes two witnesses or more.
+- `pace` and `compare` work out whatever they're asked, and don't say whether it's what happened.
+- Accusing somebody who is absent, above suspicion or already cleared costs nothing.
+- A question that names nobody goes to whoever spoke last, and at first to the puppeteer.
+- Hints never name the culprit. A hint or a mistake only changes the last line of a win.
+- The end of the input counts as `quit`. The exit code is 0 however the game ends.
+- The `> ` prompt is shown only on a terminal. Elsewhere the output is nothing but whole lines.
