@@ -32,8 +32,8 @@ Here's a short way through seed 3, which spoils it:
 The troupe and its sixteen-beat arrangement are invented. The instruments are Javanese, and real.
 
 ## What's proved
-- The game says that a player had time exactly when none of their notes falls at the bump, or
-  while they'd be away from their seat.
+- The rule that picks the culprit gives a player time exactly when none of their notes falls at the
+  bump, or while they'd be away from their seat.
 - A later beat always sounds later, and the same run of beats is shorter one cycle on.
 - A walk is as long as the walk back, and a detour never shortens it.
 - Accusing the culprit wins, and nothing else does. An accusation loses the game only if it names a
@@ -47,9 +47,10 @@ No mystery can skip these checks, and that much is proved.
   furniture and beat.
 
 ## What's only tested
-- That dealing finishes. It draws evenings until one passes. Over the first 100,000 seeds, the
-  slowest took 13 ms.
+- That dealing finishes. It draws evenings until one passes. In a run by hand of the first 100,000
+  seeds, the slowest took 13 ms.
 - That the printed words and tables say the right things, and that every witness is truthful. For
   300 seeds and some random ones, a test detective reads only what's printed, does its own
   arithmetic, finds one culprit, and checks each statement against the retelling.
-- Which beats a written part sounds on, reading what you type, the hints and the retelling.
+- Which beats a part sounds on, that paces match the map, reading what you type, the hints and the
+  retelling.

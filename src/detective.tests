@@ -89,6 +89,20 @@ fn row_of(table: Str, name: Str) -> Text {
   flat(table.lines().last_where(line => line.starts_with(name)) else panic("no row for {name}"))
 }
 
+fn alibi(needs: (Int, Int), had: (Int, Int)) -> Text {
+  if had == (0, 0) { return "was playing on that very beat." }
+  if needs.0 > had.0 {
+    return "needed {shown(needs.0)} to get there, and had {shown(had.0)}."
+  }
+
+  if needs.1 > had.1 {
+    return "needed {shown(needs.1)} to get back, and had {shown(had.1)}."
+  }
+
+  "needed {shown(needs.0)} to get there and {shown(needs.1)} to get back, and had "
+    + "{shown(had.0)} and {shown(had.1)}."
+}
+
 // Finds the culprit from the testimony, and checks the game's own tables and story on the way.
 fn solve(seed: u64) {
   var game = Game(seed)
@@ -115,7 +129,7 @@ fn solve(seed: u64) {
 
   paced = game.respond("pace {snack} {prop}")
   compared = game.respond("compare {beat}")
-  var able = List<Text>()
+  var able = List<Text>(), alibis = List<Text>()
   for player in players {
     seat = "@{player.name}"
     out = distance(map, seat, "*{snack}") + distance(map, "*{snack}", "#{prop}")
@@ -129,11 +143,13 @@ fn solve(seed: u64) {
     had = (times[beat] - times[last], times[next] - times[beat])
     expect row_of(compared, player.name).ends_with("{last} {shown(had.0)} {next} {shown(had.1)}")
     if needs.0 <= had.0 and needs.1 <= had.1 { able.push(player.name) }
+    alibis.push("{player.name} {alibi(needs, had)}")
   }
 
   expect able.size == 1
   ending = game.respond("I accuse {able[0]}!")
   expect ending.contains("SOLVED, with no hints and no mistakes")
+  for expected in alibis { expect flat(ending).contains(expected) }
   check_truthfulness(ending, stories, players)
 }
 
