@@ -41,6 +41,15 @@ pub proof fn time_runs_forward(tempo: Tempo, from: Int, to: Int) {
   if from < to { time_runs_forward(tempo, from, to - 1) }
 }
 
+// The same, for all pairs of beats at once.
+pub proof fn beats_are_in_order(tempo: Tempo) {
+  claim every from in 0..=last_beat {
+    every to in from..=last_beat { sounds_at(tempo, to) - sounds_at(tempo, from) >= to - from }
+  } by {
+    time_runs_forward(tempo, from, to)
+  }
+}
+
 // The same rest is shorter one cycle later.
 pub proof fn rests_shrink(tempo: Tempo, from: Int, to: Int) {
   require 0 <= from < to <= last_beat - cycle_beats

@@ -1,7 +1,7 @@
 // Deals evenings until one makes a fair puzzle.
 import random
 import ./music
-import ./rehearsal { Incident, Rehearsal, Suspect, misses_no_note }
+import ./rehearsal { Incident, Rehearsal, Suspect, has_to_spare, misses_no_note }
 import ./staging { Accident, Evening }
 import ./testimony { Statement }
 
@@ -17,18 +17,40 @@ pub type Mystery {
   }
   // The statements are enough to work out what happened.
   claim testimony.deduce(@rehearsal, @statements) == @accident.incident
+  claim is_clear_cut(@rehearsal, @accident.incident)
+  claim tempo_decides(@rehearsal, @accident.incident)
+
+// Nobody makes or misses the errand by less than 0.3s, and at most one suspect plays on the bump.
+spec fn is_clear_cut(hall: Rehearsal, incident: Incident) -> Bool {
+  hall.suspects.count(suspect => suspect.part.sounds_on(incident.beat)) <= 1
+    and every suspect in hall.suspects {
+      has_to_spare(suspect, hall.tempo, incident, 3)
+        or not has_to_spare(suspect, hall.tempo, incident, -2)
+    }
+}
+
+// Whether the suspect would have had time if the bump had come on this beat.
+spec fn could_on(beat: Int, suspect: Suspect, hall: Rehearsal, incident: Incident) -> Bool {
+  0 <= beat <= 80 and misses_no_note(suspect, hall.tempo, Incident { ..incident, beat })
+}
+
+// Whoever had time wouldn't have one cycle later, and somebody who hadn't would have one earlier.
+spec fn tempo_decides(hall: Rehearsal, incident: Incident) -> Bool {
+  beat = incident.beat
+  16 <= beat <= 64
+    and (every suspect in hall.suspects {
+      if could_on(beat, suspect, hall, incident) {
+        not could_on(beat + 16, suspect, hall, incident)
+      }
+    })
+    and any suspect in hall.suspects {
+      not could_on(beat, suspect, hall, incident) and could_on(beat - 16, suspect, hall, incident)
+    }
+}
 
 pub fn Mystery.culprit(self) -> Suspect { @rehearsal.suspects[@culprit_at] }
 
 const clear_margin = 3  // In tenths of a second. Nobody's fate hangs on less.
-
-// Returns the time that the suspect had to spare on the tighter side of the bump. It's negative if
-// they didn't have enough.
-fn margin(suspect: Suspect, rehearsal: Rehearsal, incident: Incident) -> Int {
-  needed = suspect.errand(incident.dish, incident.bumped)
-  free = suspect.free_time(rehearsal.tempo, incident.beat)
-  min(free.before - needed.before, free.after - needed.after)
-}
 
 // Returns the same incident at the same point of an earlier or later cycle.
 pub fn moved(incident: Incident, cycles: Int) -> Incident {
@@ -37,6 +59,10 @@ pub fn moved(incident: Incident, cycles: Int) -> Incident {
 
 // Whether the suspect's alibi rests on the tempo: one cycle earlier, they'd have had time.
 pub fn is_saved_by_tempo(suspect: Suspect, rehearsal: Rehearsal, incident: Incident) -> Bool {
+  claim result
+    == (not could_on(incident.beat, suspect, rehearsal, incident)
+      and could_on(incident.beat - 16, suspect, rehearsal, incident))
+
   not suspect.had_time(rehearsal.tempo, incident)
     and suspect.had_time(rehearsal.tempo, moved(incident, -1))
 }
@@ -47,7 +73,7 @@ fn is_good_puzzle(evening: Evening, culprit: Suspect) -> Bool {
   hall = evening.rehearsal
   incident = evening.accident.incident
   hall.suspects.count(suspect => suspect.part.sounds_on(incident.beat)) <= 1
-    and hall.suspects.all(suspect => margin(suspect, hall, incident).abs() >= clear_margin)
+    and hall.suspects.all(suspect => suspect.margin(hall.tempo, incident).abs() >= clear_margin)
     and not culprit.had_time(hall.tempo, moved(incident, 1))
     and hall.suspects.any(suspect => is_saved_by_tempo(suspect, hall, incident))
 }

@@ -100,17 +100,38 @@ pub fn Suspect.had_time(self, tempo: Tempo, incident: Incident) -> Bool {
   claim result == misses_no_note(self, tempo, incident)
 
   // Time runs forward, so only the nearest note on each side can be missed.
-  prove every from in 0..=music.last_beat {
-    every to in from..=music.last_beat {
-      sounds_at(tempo, to) - sounds_at(tempo, from) >= to - from
-    }
-  } by {
-    music.time_runs_forward(tempo, from, to)
-  }
+  proof music.beats_are_in_order(tempo)
 
   needed = @errand(incident.dish, incident.bumped)
   free = @free_time(tempo, incident.beat)
   needed.before <= free.before and needed.after <= free.after
+}
+
+// The suspect could leave this long after their last note, and sit down this long before their
+// next. If it's negative, they'd overrun by no more than that.
+pub spec fn has_to_spare(suspect: Suspect, tempo: Tempo, incident: Incident, spare: Int) -> Bool {
+  gone = leaves_at(suspect, tempo, incident)
+  back = returns_at(suspect, tempo, incident)
+  every beat in 0..=music.last_beat {
+    if suspect.part.sounds_on(beat) {
+      (if beat <= incident.beat { sounds_at(tempo, beat) + spare <= gone })
+        and (if beat >= incident.beat { back + spare <= sounds_at(tempo, beat) })
+    }
+  }
+}
+
+// Returns the time that the suspect had to spare on the tighter side of the bump. It's negative if
+// they didn't have enough.
+pub fn Suspect.margin(self, tempo: Tempo, incident: Incident) -> Tenths {
+  claim every spare: Int {
+    has_to_spare(self, tempo, incident, spare) == (spare <= result)
+  }
+
+  proof music.beats_are_in_order(tempo)
+
+  needed = @errand(incident.dish, incident.bumped)
+  free = @free_time(tempo, incident.beat)
+  min(free.before - needed.before, free.after - needed.after)
 }
 
 // Returns the position of the suspect who had time, unless there are several or there's none.

@@ -33,6 +33,14 @@ test "a long rest is no use if the bump comes at its very start or end" {
   expect ratna.had_time(tempo(), incident_on(each(21, 30)))
 }
 
+test "the margin is the time to spare on the tighter side of the bump" {
+  ratna = seated(:ratna, ".......o.......o")  // She needs 5.0s before it, and 3.0s after.
+  expect ratna.margin(tempo(), incident_on(20)) == 4 * 16 - 50
+  expect ratna.margin(tempo(), incident_on(22)) == 2 * 16 - 30
+  expect ratna.margin(tempo(), incident_on(23)) == 16 - 30
+  expect ratna.margin(tempo(), incident_on(24)) == -50
+}
+
 fn who_had_time(suspects: [Suspect]) -> Int? {
   rehearsal = Rehearsal { tempo: tempo(), suspects, dishes: [], furniture: [] }
   rehearsal.only_one_with_time(incident_on(24))
