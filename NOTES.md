@@ -20,6 +20,8 @@
 - People walk across and down, never diagonally, and nothing blocks the way.
 - The gong, kenong and kempul players always come, with three of the five melody players. Each of
   the six is as likely as the others to be guilty. The drummer and the puppeteer never are.
+- A seed whose first 20,000 evenings all make poor puzzles gets the mystery of seed 1. No such seed
+  is known.
 - Nobody makes or misses the errand by less than 0.3 s, and at most one suspect has a note on the
   beat of the bump.
 - The tempo always matters: the culprit couldn't have done it one cycle later, and some innocent

@@ -78,13 +78,14 @@ fn is_good_puzzle(evening: Evening, culprit: Suspect) -> Bool {
     and hall.suspects.any(suspect => is_saved_by_tempo(suspect, hall, incident))
 }
 
-pub fn Mystery.new(seed: u64) -> Mystery {
+// Returns none if no evening passes within that many draws.
+fn deal(seed: u64, draws: Size) -> Mystery? {
   var rng = random.new(seed)
   company = staging.draw_company(edit rng)
 
   // Choosing the culprit first keeps those with long rests from being guilty more often.
   culprit_at = rng.below(company.size)
-  loop {
+  for _ in 0..draws {
     evening = staging.draw_evening(edit rng, company)
     Evening { rehearsal, accident } = evening
     if rehearsal.only_one_with_time(accident.incident) != culprit_at { continue }
@@ -97,4 +98,21 @@ pub fn Mystery.new(seed: u64) -> Mystery {
 
     return Mystery { rehearsal, accident, statements, culprit_at }
   }
+
+  none
+}
+
+// The hardest culprit to suit takes about 270 draws on average, so it's unlikely that any of the
+// 2^64 seeds needs this many.
+const max_draws = 20_000
+
+// This is dealt when the program is built, so it can't fail in a game.
+const spare: Mystery = deal(1, max_draws) else panic("seed 1 deals a mystery")
+
+fn deal_or_spare(seed: u64, draws: Size) -> Mystery { deal(seed, draws) else spare }
+
+pub fn Mystery.new(seed: u64) -> Mystery {
+  claim terminates
+
+  deal_or_spare(seed, max_draws)
 }

@@ -40,3 +40,22 @@ test "any of the eight players may be guilty, and none of them usually is" {
   expect guilty.size == 8
   expect guilty.all((_, count) => 10 <= count <= 50)
 }
+
+test "a seed that runs out of draws gets the spare mystery" {
+  expect deal(3, 1) is none
+  expect deal_or_spare(3, 1) == Mystery(1)
+  expect Mystery(3) != Mystery(1)
+}
+
+// Otherwise the spare would hide it if a stricter filter left some culprit with no evening.
+test "every culprit in every company is dealt long before the draws run out" {
+  set_time_limit(120s)
+  var dealt = Set<(List<Person>, Person)>()
+  for seed in 0..400 {
+    mystery = deal(u64(seed), max_draws / 5) else panic("seed {seed} needs too many draws")
+    company = mystery.rehearsal.suspects.map(suspect => suspect.person)
+    dealt.add((company, mystery.culprit().person))
+  }
+
+  expect dealt.size == 10 * 6
+}
