@@ -17,6 +17,7 @@ pub type Mystery {
   }
   // The statements are enough to work out what happened.
   claim testimony.deduce(@rehearsal, @statements) == @accident.incident
+  claim staging.is_staged(@rehearsal, @accident)
   claim is_clear_cut(@rehearsal, @accident.incident)
   claim tempo_decides(@rehearsal, @accident.incident)
 
