@@ -85,9 +85,37 @@ pub fn Part.sounds_on(self, beat: Beat) -> Bool {
   beat == 0 or beat == last_beat or @notes[(beat - 1) % cycle_beats]
 }
 
+// How many notes come after one beat, up to and including another.
+pub spec fn notes_between(part: Part, from: Int, to: Int) -> Int {
+  if to <= from or to < 1 or to > 80 {
+    0
+  } else {
+    notes_between(part, from, to - 1) + if part.sounds_on(to) { 1 } else { 0 }
+  }
+}
+
 // Lists the beats of the notes in the cycle that follows this many gongs.
 pub fn Part.notes_after(self, gongs: Int) -> List<Int> {
-  List.filled_by(cycle_beats, at => gongs * cycle_beats + at + 1).filter(beat => @sounds_on(beat))
+  require 0 <= gongs < cycle_count
+  claim result.size == notes_between(self, 16 * gongs, 16 * gongs + 16)
+  claim every at, beat in result {
+    16 * gongs < beat <= 16 * gongs + 16
+      and @sounds_on(beat)
+      and notes_between(self, 16 * gongs, beat) == at + 1
+  }
+
+  gong = gongs * cycle_beats
+  var notes = List<Int>()
+  for beat in gong + 1..gong + cycle_beats + 1 {
+    invariant notes.size == notes_between(self, gong, beat - 1)
+    invariant every at, note in notes {
+      gong < note < beat and @sounds_on(note) and notes_between(self, gong, note) == at + 1
+    }
+
+    if @sounds_on(beat) { notes.push(beat) }
+  }
+
+  notes
 }
 
 // The silence between two of a player's own notes.

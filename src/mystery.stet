@@ -17,6 +17,8 @@ pub type Mystery {
   }
   // The statements are enough to work out what happened.
   claim testimony.deduce(@rehearsal, @statements) == @accident.incident
+  // No witness says anything false.
+  claim every said in @statements { testimony.is_true(said, @rehearsal, @accident) }
   claim staging.is_staged(@rehearsal, @accident)
   claim is_clear_cut(@rehearsal, @accident.incident)
   claim tempo_decides(@rehearsal, @accident.incident)
