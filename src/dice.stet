@@ -8,6 +8,15 @@ pub fn pick<T: Copy>(edit rng: Rng, choices: [T]) -> T {
 }
 
 pub fn shuffled<T: Copy>(edit rng: Rng, items: [T]) -> List<T> {
+  claim is_permutation(result, items)
+  claim every item in result {
+    any other in items { identical(other, item) }
+  }
+
+  claim every item in items {
+    any other in result { identical(other, item) }
+  }
+
   var result = copy items
   rng.shuffle(edit result)
   result

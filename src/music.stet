@@ -10,6 +10,7 @@ pub const stretch_count = 10
 
 // Beat 0 is the opening note.
 pub type Beat = Int where 0 <= it <= last_beat
+pub type Cycle = Int where 0 <= it < cycle_count  // how many gongs came before it
 pub type Tenths = Int
 pub type BeatLength = Int where 1 <= it <= 50
 
@@ -95,8 +96,12 @@ pub spec fn notes_between(part: Part, from: Int, to: Int) -> Int {
 }
 
 // Lists the beats of the notes in the cycle that follows this many gongs.
-pub fn Part.notes_after(self, gongs: Int) -> List<Int> {
-  require 0 <= gongs < cycle_count
+pub fn Part.notes_after(self, gongs: Cycle) -> List<Int> {
+  claim result.size <= 16
+  claim every beat in 16 * gongs + 1..=16 * gongs + 16 {
+    if @sounds_on(beat) { result.has(beat) }
+  }
+
   claim result.size == notes_between(self, 16 * gongs, 16 * gongs + 16)
   claim every at, beat in result {
     16 * gongs < beat <= 16 * gongs + 16
@@ -108,6 +113,10 @@ pub fn Part.notes_after(self, gongs: Int) -> List<Int> {
   var notes = List<Int>()
   for beat in gong + 1..gong + cycle_beats + 1 {
     invariant notes.size == notes_between(self, gong, beat - 1)
+    invariant every note in gong + 1..beat {
+      if @sounds_on(note) { notes.has(note) }
+    }
+
     invariant every at, note in notes {
       gong < note < beat and @sounds_on(note) and notes_between(self, gong, note) == at + 1
     }

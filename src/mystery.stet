@@ -19,6 +19,7 @@ pub type Mystery {
   claim testimony.deduce(@rehearsal, @statements) == @accident.incident
   // No witness says anything false.
   claim every said in @statements { testimony.is_true(said, @rehearsal, @accident) }
+  claim testimony.is_complete(@statements, @rehearsal, @accident)
   claim staging.is_staged(@rehearsal, @accident)
   claim is_clear_cut(@rehearsal, @accident.incident)
   claim tempo_decides(@rehearsal, @accident.incident)

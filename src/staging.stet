@@ -13,6 +13,10 @@ pub data Happening { event: Event, beat: Beat }
 // What really happened. Each prop in the chain was knocked over by the one before it.
 pub data Accident { incident: Incident, chain: List<Prop>, happenings: List<Happening> }
 
+pub spec fn Accident.has(self, event: Event) -> Bool {
+  any happening in @happenings { happening.event == event }
+}
+
 pub fn Accident.beat_of(self, event: Event) -> Beat {
   happening = @happenings.first_where(happening => happening.event == event)
     else panic("the event is one of this evening's")

@@ -7,10 +7,14 @@ import ./rehearsal { Incident, Rehearsal, Suspect }
 import ./staging { Accident, Evening, Event, is_pratfall, is_staged }
 import ./troupe { Person }
 
+pub type Gongs = Int where 0 <= it <= music.cycle_count
+pub type Nth = Int where 1 <= it <= music.cycle_beats
+pub type Offset = Int where -music.last_beat <= it <= music.last_beat
+
 // The only ways that a witness has of telling the time.
 pub type Landmark =
-  | gong(Int)                                   // the first, second or later big gong
-  | note(player: Person, gongs: Int, nth: Int)  // a player's nth note after that many gongs
+  | gong(Gongs)                                         // the first, second or later big gong
+  | note(player: Person, gongs: music.Cycle, nth: Nth)  // a player's nth note after that many gongs
   | event(Event)
 
 pub type Cause =
@@ -19,7 +23,13 @@ pub type Cause =
   | unstated
 
 // The event came `offset` beats after the landmark, or before it if that's negative.
-pub data Statement { witness: Person, event: Event, cause: Cause, landmark: Landmark, offset: Int }
+pub data Statement {
+  witness: Person,
+  event: Event,
+  cause: Cause,
+  landmark: Landmark,
+  offset: Offset,
+}
 
 spec fn happened_on(accident: Accident, event: Event, beat: Int) -> Bool {
   any happening in accident.happenings { happening.event == event and happening.beat == beat }
@@ -62,8 +72,33 @@ pub spec fn is_true(said: Statement, hall: Rehearsal, accident: Accident) -> Boo
   }
 }
 
+// No event is told of twice, and each is timed by the music or by an event that's told of earlier.
+pub spec fn is_grounded(statements: [Statement]) -> Bool {
+  statements.all_distinct(said => said.event) and every at, said in statements {
+    if said.landmark is :event(other) {
+      any before in 0..at { statements[before].event == other }
+    }
+  }
+}
+
+// Every event has its own witness, who was in the hall, and the bump is timed by another event.
+pub spec fn is_complete(statements: [Statement], hall: Rehearsal, accident: Accident) -> Bool {
+  statements.size == 8
+    and is_grounded(statements)
+    and statements.all_distinct(said => said.witness)
+    and (every said in statements { hall.is_present(said.witness) })
+    and (every happening in accident.happenings {
+      any said in statements { said.event == happening.event }
+    })
+    and statements[7].event == :fall(accident.incident.bumped.prop)
+    and statements[7].landmark is :event(_)
+}
+
 // Returns the player's nearest note in the same cycle, and its beat.
 fn note_near(player: Suspect, beat: Beat) -> (Landmark, Int) {
+  require beat >= 1
+  proved require player.part.notes.has(true)
+  claim never panics
   claim result.0 is :note(person, gongs, nth)
     and person == player.person
     and is_nth_note(player.part, gongs, nth, result.1)
@@ -82,6 +117,13 @@ fn gong_near(beat: Beat) -> (Landmark, Int) {
 // Picks a landmark for an event, and gives its beat. An event is only ever timed by one of those
 // that are `timed` already, so no trail of statements goes round in a circle.
 fn draw_landmark(edit rng: Rng, evening: Evening, event: Event, timed: [Event]) -> (Landmark, Int) {
+  proved require is_staged(evening.rehearsal, evening.accident)
+  proved require evening.accident.has(event) and timed.all(other => evening.accident.has(other))
+  proved require event == :crash or timed.has(:crash)
+  claim never panics
+  claim 0 <= result.1 <= 80
+  claim if result.0 is :event(other) { timed.has(other) }
+  claim if event == :fall(evening.accident.incident.bumped.prop) { result.0 is :event(_) }
   claim falls_on(evening.rehearsal, evening.accident, result.0, result.1)
 
   accident = evening.accident
@@ -103,7 +145,8 @@ fn draw_landmark(edit rng: Rng, evening: Evening, event: Event, timed: [Event]) 
 }
 
 fn cause_of(accident: Accident, event: Event) -> Cause {
-  proved require is_pratfall(accident)
+  proved require is_pratfall(accident) and accident.has(event)
+  claim never panics
   claim was_caused_by(accident, event, result)
 
   :fall(prop) = event else return :unstated
@@ -111,30 +154,78 @@ fn cause_of(accident: Accident, event: Event) -> Cause {
   if at == 0 { :bumped(accident.incident.dish.snack) } else { :knocked(accident.chain[at - 1]) }
 }
 
-// Gives everybody one event to tell of. The culprit is as likely as anyone to tell of the bump.
+// Lists the events in the order that they're timed in.
+fn draw_order(edit rng: Rng, accident: Accident) -> List<Event> {
+  proved require is_pratfall(accident)
+  claim never panics
+  claim result.size == 8 and result.all_distinct(event => event)
+  claim result[0] == :crash and result[7] == :fall(accident.chain[0])
+  claim every event in result { accident.has(event) }
+  claim every happening in accident.happenings { result.has(happening.event) }
+
+  falls = accident.chain.map(prop => Event.fall(prop))
+  knocked = shuffled(edit rng, falls[1..])
+  prove knocked.size == 4
+  proof permutation_distinct(knocked, falls[1..], event => event)
+  prove knocked.all_distinct(event => event)
+  prove every at in 1..5 { knocked.has(falls[at]) }
+  prove every event in knocked {
+    any at in 1..5 { event == :fall(accident.chain[at]) }
+  }
+
+  [Event.crash, :sandal, :gecko] + knocked + [falls[0]]
+}
+
+// Returns a witness for each event. The culprit is as likely as anyone to tell of the bump.
+fn draw_witnesses(edit rng: Rng, evening: Evening, order: [Event]) -> List<Person> {
+  proved require is_staged(evening.rehearsal, evening.accident)
+  proved require order.size == 8 and order[0] == :crash and order.all_distinct(event => event)
+  proved require order.has(:fall(evening.accident.chain[4]))
+  claim never panics
+  claim result.size == 8 and result.all_distinct(person => person)
+  claim every person in result { evening.rehearsal.is_present(person) }
+
+  company = evening.rehearsal.suspects.map(suspect => suspect.person)
+  players = shuffled(edit rng, company)
+  throw = order.find(:fall(evening.accident.thrower())) else panic("the pot is thrown")
+  proof permutation_distinct(players, company, person => person)
+  prove players.size == 6 and players.all_distinct(person => person)
+  prove every person in players { person != :tari and person != :darmo }
+  prove every person in players { evening.rehearsal.is_present(person) }
+  var witnesses = [troupe.drummer] + players.reversed()
+  witnesses.insert(throw, troupe.puppeteer)
+  witnesses
+}
+
+// Gives everybody one event to tell of.
 pub fn draw_statements(edit rng: Rng, evening: Evening) -> List<Statement> {
   proved require is_staged(evening.rehearsal, evening.accident)
+  claim never panics
   claim every said in result { is_true(said, evening.rehearsal, evening.accident) }
+  claim is_complete(result, evening.rehearsal, evening.accident)
 
-  falls = evening.accident.chain.map(prop => Event.fall(prop))
-  throw = Event.fall(evening.accident.thrower())
-  order = [Event.crash, :sandal, :gecko] + shuffled(edit rng, falls[1..]) + [falls[0]]
-
-  var players = shuffled(edit rng, evening.rehearsal.suspects.map(suspect => suspect.person))
+  order = draw_order(edit rng, evening.accident)
+  witnesses = draw_witnesses(edit rng, evening, order)
   var statements = List<Statement>()
   for at, event in order {
-    witness = if event == :crash {
-      troupe.drummer
-    } else if event == throw {
-      troupe.puppeteer
-    } else {
-      players.pop() else panic("there's a player for each other event")
+    invariant statements.size == at
+    invariant every done, said in statements {
+      said.event == order[done] and said.witness == witnesses[done]
     }
+
+    invariant every said in statements { is_true(said, evening.rehearsal, evening.accident) }
+    invariant every done, said in statements {
+      if said.landmark is :event(other) {
+        any before in 0..done { order[before] == other }
+      }
+    }
+
+    invariant if at == 8 { statements[7].landmark is :event(_) }
 
     (landmark, landmark_beat) = draw_landmark(edit rng, evening, event, order[..at])
     offset = evening.accident.beat_of(event) - landmark_beat
     cause = cause_of(evening.accident, event)
-    statements.push(Statement { witness, event, cause, landmark, offset })
+    statements.push(Statement { witness: witnesses[at], event, cause, landmark, offset })
   }
 
   statements
