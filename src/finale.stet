@@ -48,9 +48,10 @@ pub fn rebuttal(mystery: Mystery, accused: Suspect) -> Text {
 // Follows the testimony from the music to the beat of the bump.
 pub fn reckoning(mystery: Mystery) -> Text {
   bump = mystery.accident.incident.bumped.prop
-  steps = testimony.trail(mystery.statements, :fall(bump)) else panic("the trail was checked")
+  steps = testimony.trail(mystery.statements, :fall(bump)) else panic("each mystery has a trail")
   anchor = steps[steps.size - 1].landmark
-  var beat = testimony.beat_in_music(mystery.rehearsal, anchor) else panic("the trail was checked")
+  var beat =
+    testimony.beat_in_music(mystery.rehearsal, anchor) else panic("each mystery has a trail")
   start = "{page.capitalized(speech.landmark_name(anchor))} is beat {beat}."
   var lines: List<Text> = [page.hanging("  ", start)]
   for step in reverse steps {

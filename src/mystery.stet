@@ -19,8 +19,14 @@ pub type Mystery {
   claim testimony.deduce(@rehearsal, @statements) == @accident.incident
   // No witness says anything false.
   claim every said in @statements { testimony.is_true(said, @rehearsal, @accident) }
-  claim testimony.is_complete(@statements, @rehearsal, @accident)
+  // Finding the beat of the bump takes two witnesses or more.
+  claim testimony.trail(@statements, :fall(@accident.incident.bumped.prop)) is some(steps)
+    and steps.size >= 2
+    and steps[0].witness != steps[1].witness
+  // The evening and its testimony have all their parts.
   claim staging.is_staged(@rehearsal, @accident)
+  claim testimony.is_complete(@statements, @rehearsal, @accident)
+  // The verdicts aren't close, and they hang on the tempo.
   claim is_clear_cut(@rehearsal, @accident.incident)
   claim tempo_decides(@rehearsal, @accident.incident)
 
@@ -96,10 +102,6 @@ fn deal(seed: u64, draws: Size) -> Mystery? {
     if not is_good_puzzle(evening, rehearsal.suspects[culprit_at]) { continue }
 
     statements = testimony.draw_statements(edit rng, evening)
-    if testimony.deduce(rehearsal, statements) != accident.incident {
-      panic("the statements lead to what happened")
-    }
-
     return Mystery { rehearsal, accident, statements, culprit_at }
   }
 
@@ -116,7 +118,9 @@ const spare: Mystery = deal(1, max_draws) else panic("seed 1 deals a mystery")
 fn deal_or_spare(seed: u64, draws: Size) -> Mystery { deal(seed, draws) else spare }
 
 pub fn Mystery.new(seed: u64) -> Mystery {
+  // Every seed gives a mystery.
   claim terminates
+  claim never panics
 
   deal_or_spare(seed, max_draws)
 }

@@ -4,7 +4,7 @@ import ./dice { pick, shuffled }
 import ./music { Beat, Part }
 import ./props { Prop, Snack }
 import ./rehearsal { Incident, Rehearsal, Suspect }
-import ./staging { Accident, Evening, Event, is_pratfall, is_staged }
+import ./staging { Accident, Evening, Event, is_company, is_pratfall, is_staged }
 import ./troupe { Person }
 
 pub type Gongs = Int where 0 <= it <= music.cycle_count
@@ -233,6 +233,17 @@ pub fn draw_statements(edit rng: Rng, evening: Evening) -> List<Statement> {
 
 // Returns the beat that a gong or a note falls on.
 pub fn beat_in_music(rehearsal: Rehearsal, landmark: Landmark) -> Int? {
+  claim never panics
+  claim if result is some(beat) { 0 <= beat <= 80 }
+  claim if is_company(rehearsal.suspects.map(suspect => suspect.person))
+      and landmark is not :event(_) {
+    every accident: Accident {
+      every beat in 0..=80 {
+        if falls_on(rehearsal, accident, landmark, beat) { result == beat }
+      }
+    }
+  }
+
   match landmark {
     :gong(number) => number * music.cycle_beats
     :note(player, gongs, nth) =>
@@ -241,10 +252,40 @@ pub fn beat_in_music(rehearsal: Rehearsal, landmark: Landmark) -> Int? {
   }
 }
 
+// The steps are statements, each timed by the next one's event, and the first tells of this event.
+spec fn leads_from(steps: [Statement], event: Event, statements: [Statement]) -> Bool {
+  steps.size >= 1
+    and steps[0].event == event
+    and (every step in steps { statements.has(step) })
+    and every at in 1..steps.size { steps[at - 1].landmark == :event(steps[at].event) }
+}
+
 // Lists the statements that lead from an event back to the music, starting with the event's own.
 pub fn trail(statements: [Statement], event: Event) -> List<Statement>? {
+  claim never panics
+  claim if is_grounded(statements) and statements.any(said => said.event == event) {
+    result is not none
+  }
+
+  claim if result is some(steps) {
+    leads_from(steps, event, statements) and steps[steps.size - 1].landmark is not :event(_)
+  }
+
+  spec is_told = is_grounded(statements) and statements.any(said => said.event == event)
   var steps = List<Statement>(), next = event
-  for _ in statements {
+  for taken, _ in statements {
+    invariant steps.size == taken
+    invariant if taken == 0 {
+      next == event
+    } else {
+      leads_from(steps, event, statements) and steps[taken - 1].landmark == :event(next)
+    }
+
+    // Each step goes back to an earlier statement.
+    invariant if is_told {
+      any at in 0..statements.size - taken { statements[at].event == next }
+    }
+
     statement = try statements.first_where(statement => statement.event == next)
     steps.push(statement)
     :event(other) = statement.landmark else return steps
@@ -254,16 +295,79 @@ pub fn trail(statements: [Statement], event: Event) -> List<Statement>? {
   none
 }
 
+// Along a trail of true statements, the offsets add up to the time from its landmark to its event.
+proof fn offsets_add_up(steps: [Statement], hall: Rehearsal, accident: Accident, beat: Int) {
+  require is_pratfall(accident), steps.size >= 1, happened_on(accident, steps[0].event, beat)
+  require every step in steps { is_true(step, hall, accident) }
+  require every at in 1..steps.size { steps[at - 1].landmark == :event(steps[at].event) }
+  claim falls_on(
+    hall,
+    accident,
+    steps[steps.size - 1].landmark,
+    beat - steps.sum(step => step.offset),
+  )
+  decreases steps.size
+
+  prove accident.happenings.all_distinct(happening => happening.event)
+  prove falls_on(hall, accident, steps[0].landmark, beat - steps[0].offset)
+
+  if steps.size > 1 {
+    offsets_add_up(steps[1..], hall, accident, beat - steps[0].offset)
+  }
+}
+
+// The statements are true, and leave nothing out.
+pub spec fn tells_of(statements: [Statement], hall: Rehearsal, accident: Accident) -> Bool {
+  is_staged(hall, accident)
+    and is_complete(statements, hall, accident)
+    and every said in statements { is_true(said, hall, accident) }
+}
+
 pub fn deduce_beat(rehearsal: Rehearsal, statements: [Statement], event: Event) -> Beat? {
+  claim never panics
+  claim every accident: Accident {
+    every beat in 0..=80 {
+      if tells_of(statements, rehearsal, accident) and happened_on(accident, event, beat) {
+        result == beat
+      }
+    }
+  }
+
   steps = try trail(statements, event)
+  prove every accident: Accident {
+    every beat in 0..=80 {
+      if tells_of(statements, rehearsal, accident) and happened_on(accident, event, beat) {
+        falls_on(
+          rehearsal,
+          accident,
+          steps[steps.size - 1].landmark,
+          beat - steps.sum(step => step.offset),
+        )
+      }
+    }
+  } by {
+    offsets_add_up(steps, rehearsal, accident, beat)
+  }
+
   start = try beat_in_music(rehearsal, (try steps.last()).landmark)
   Beat.of(start + steps.sum(step => step.offset))
 }
 
 // Works out the incident as a detective would. It's never shown the accident itself.
 pub fn deduce(rehearsal: Rehearsal, statements: [Statement]) -> Incident? {
+  claim never panics
+  claim every accident: Accident {
+    if tells_of(statements, rehearsal, accident) { result == accident.incident }
+  }
+
   statement = try statements.first_where(statement => statement.cause is :bumped(_))
   (:fall(prop), :bumped(snack)) = (statement.event, statement.cause) else return none
+  prove every accident: Accident {
+    if tells_of(statements, rehearsal, accident) {
+      happened_on(accident, statement.event, accident.incident.beat)
+    }
+  }
+
   Incident {
     dish: try rehearsal.dish(snack),
     bumped: try rehearsal.piece(prop),
