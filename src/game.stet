@@ -1,7 +1,7 @@
 // One investigation, which answers a line at a time.
 import ./briefing
 import ./charts
-import ./command { Topic }
+import ./command { Command, Topic }
 import ./finale
 import ./floor_plan
 import ./inquest { Inquest }
@@ -11,7 +11,7 @@ import ./mystery { Mystery }
 import ./notebook { Notebook }
 import ./page
 import ./props { Prop, Snack }
-import ./rehearsal { Suspect }
+import ./rehearsal { Suspect, misses_no_note }
 import ./scenery
 import ./troupe { Person }
 
@@ -23,6 +23,11 @@ pub type Game {
   notebook: Notebook = Notebook(),
 }
   claim @inquest.culprit == @mystery.culprit().person
+  // Whoever wins by being named is the one suspect who had time.
+  claim every suspect in @mystery.rehearsal.suspects {
+    (suspect.person == @inquest.culprit)
+      == misses_no_note(suspect, @mystery.rehearsal.tempo, @mystery.accident.incident)
+  }
 
 pub fn Game.new(seed: u64) -> Game {
   mystery = Mystery(seed)
@@ -114,17 +119,41 @@ fn Game.quit(edit self) -> Text {
   "The rice pot keeps its secret. To come back to it, run with --seed {@seed}"
 }
 
-pub fn Game.respond(edit self, line: [u8]) -> Text {
+spec fn is_suspect(person: Person, mystery: Mystery) -> Bool {
+  any suspect in mystery.rehearsal.suspects { suspect.person == person }
+}
+
+spec fn is_innocent(person: Person, mystery: Mystery) -> Bool {
+  is_suspect(person, mystery) and person != mystery.culprit().person
+}
+
+spec fn is_decisive(typed: Command, mystery: Mystery) -> Bool {
+  typed is :give_up | :quit or (typed is :accuse(person) and is_suspect(person, mystery))
+}
+
+fn Game.obey(edit self, typed: Command) -> Text {
   require not @is_over()
+  claim (@inquest.outcome == :solved) == (typed == :accuse(@mystery.culprit().person))
 
-  // The game is won by accusing the culprit, and in no other way.
-  claim (@inquest.outcome == :solved) == (command.parse(line) == :accuse(@mystery.culprit().person))
+  // Only accusing one of tonight's suspects, giving up or quitting can cost a chance or the game.
+  claim if not is_decisive(typed, @mystery) { @inquest == old @inquest }
 
-  // The mystery never changes under the detective, and a line that's muddled costs nothing.
-  claim @mystery == old @mystery
-  claim if command.parse(line) is :muddled(_) { identical(self, old self) }
+  // An accusation loses just when it names a second innocent suspect.
+  claim if typed is :accuse(person) {
+    (@is_over() and @inquest.outcome != :solved)
+      == (is_innocent(person, @mystery) and old @inquest.cleared is some(first) and first != person)
+  }
 
-  match command.parse(line) {
+  // A first mistake is remembered, and is never struck off.
+  claim @inquest.cleared == match (old @inquest.cleared, typed) {
+    (none, :accuse(person)) if is_innocent(person, @mystery) => some(person)
+    else => old @inquest.cleared
+  }
+
+  // Only asking for a hint counts as one.
+  claim @notebook.has_had_hint == (old @notebook.has_had_hint or typed == :hint)
+
+  match typed {
     :blank => ""
     :help => page.blocks([briefing.help, briefing.counting()])
     :cast => briefing.cast(@mystery.rehearsal)
@@ -141,4 +170,17 @@ pub fn Game.respond(edit self, line: [u8]) -> Text {
     :quit => @quit()
     :muddled(muddle) => briefing.puzzled(muddle)
   }
+}
+
+pub fn Game.respond(edit self, line: [u8]) -> Text {
+  require not @is_over()
+
+  // The game is won by accusing the culprit, and in no other way.
+  claim (@inquest.outcome == :solved) == (command.parse(line) == :accuse(@mystery.culprit().person))
+
+  // The mystery never changes under the detective, and a line that's muddled costs nothing.
+  claim @mystery == old @mystery
+  claim if command.parse(line) is :muddled(_) { identical(self, old self) }
+
+  @obey(command.parse(line))
 }

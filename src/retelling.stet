@@ -1,5 +1,5 @@
 // Tells the whole pratfall, a beat at a time.
-import ./music { Beat, Tenths, seconds }
+import ./music { Beat, Tenths, seconds, sounds_at }
 import ./mystery { Mystery }
 import ./page
 import ./props { Prop, Snack }
@@ -78,6 +78,20 @@ pub data Itinerary {
 }
 
 pub fn itinerary(mystery: Mystery) -> Itinerary {
+  // The story has the culprit gone only between two notes, with time to take the snack.
+  spec part = mystery.culprit().part
+  claim result.leaves_seat <= result.reaches_dish
+  claim result.reaches_dish + mystery.accident.incident.dish.snack.serving_time
+    <= result.leaves_dish
+  claim result.leaves_dish <= result.bumps <= result.sits
+  claim result.bumps == sounds_at(mystery.rehearsal.tempo, mystery.accident.incident.beat)
+  claim every beat in 0..=music.last_beat {
+    if part.sounds_on(beat) {
+      not (result.leaves_seat < sounds_at(mystery.rehearsal.tempo, beat) < result.sits)
+    }
+  }
+
+  proof music.beats_are_in_order(mystery.rehearsal.tempo)
   culprit = mystery.culprit()
   incident = mystery.accident.incident
   tempo = mystery.rehearsal.tempo
