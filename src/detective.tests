@@ -1,21 +1,7 @@
 // A detective who knows nothing but what the game prints. It reads the map, questions everybody and
 // does its own arithmetic, without calling any of the game's.
-import ./dossier { Dossier, Times, between, flat, investigate, row_of, shown, subject_of }
+import ./dossier { Dossier, between, flat, investigate, row_of, shown, subject_of }
 import ./game { Game }
-
-fn alibi(needs: Times, had: Times) -> Text {
-  if had == (0, 0) { return "was playing on that very beat." }
-  if needs.0 > had.0 {
-    return "needed {shown(needs.0)} to get there, and had {shown(had.0)}."
-  }
-
-  if needs.1 > had.1 {
-    return "needed {shown(needs.1)} to get back, and had {shown(had.1)}."
-  }
-
-  "needed {shown(needs.0)} to get there and {shown(needs.1)} to get back, and had "
-    + "{shown(had.0)} and {shown(had.1)}."
-}
 
 // Finds the culprit from the testimony, and checks the game's own tables and story on the way.
 fn solve(seed: u64) {
@@ -36,7 +22,7 @@ fn solve(seed: u64) {
     (last, next) = player.notes_around(found.beat)
     had = dossier.had(player, found.beat)
     expect row_of(compared, player.name).ends_with("{last} {shown(had.0)} {next} {shown(had.1)}")
-    expect flat(ending).contains("{player.name} {alibi(needs, had)}")
+    expect flat(ending).contains("{player.name} {dossier.alibi(player, found)}")
   }
 
   check_truthfulness(ending, dossier)

@@ -116,11 +116,8 @@ fn check_mishaps(rows: [Row], dossier: Dossier) {
   }
 }
 
-fn check_retelling(seed: u64) {
-  var game = Game(seed)
-  dossier = investigate(edit game)
-  found = dossier.finding()
-  rows = retold_rows(game.respond("give up"))
+fn check_retelling(ending: Str, dossier: Dossier, found: Finding) {
+  rows = retold_rows(ending)
   check_watch(rows, dossier, found)
   check_errand(rows, dossier, found)
   check_mishaps(rows, dossier)
@@ -131,11 +128,119 @@ fn check_retelling(seed: u64) {
   }
 }
 
-test "the retelling agrees with the tempo, the map and the witnesses" (seed: u64) {
-  check_retelling(seed)
+// Each step quotes a witness's own sentence, and gives the beat of what they told of.
+fn check_reckoning(reckoning: Str, dossier: Dossier, found: Finding) {
+  sentences = flat(reckoning).trim_suffix(".").split_text(". ").list()
+  (anchor, start) = sentences[0].cut_text(" is beat ")
+  expect start == "{dossier.beat_of(anchor.lower_ascii())}"
+
+  var landmark = anchor.lower_ascii()
+  for step in sentences[1..].chunks(2) {
+    (witness, said) = (step[0].cut(':').0, after(step[0], ": "))
+    story = dossier.stories[witness]
+    expect story.contains(" {said}.") and said.contains(landmark)
+    landmark = "the {subject_of(story)}"
+    expect step[1] == "That's beat {dossier.beat_of(landmark)}"
+  }
+
+  expect landmark == "the {found.prop}" and sentences.size >= 5
+}
+
+fn alibi_with_remark(player: Player, dossier: Dossier, found: Finding) -> Text {
+  remark = if player == dossier.culprit(found) {
+    expect dossier.spare(player, found, found.beat + 16) < 0
+    " One gong later, the drum would have made it impossible."
+  } else if dossier.spare(player, found, found.beat - 16) >= 0 {
+    " One gong earlier, at the slower tempo, it could have been done."
+  } else {
+    ""
+  }
+
+  "{player.name} {dossier.alibi(player, found)}{remark}"
+}
+
+fn check_proof(ending: Str, dossier: Dossier, found: Finding) {
+  blocks = after(ending, "HOW IT'S PROVED\n\n").split_text("\n\n").list()
+  expect flat(blocks[0])
+    == "It began with the {found.prop}, and the {found.dish.trace} on that came from the "
+      + "{found.dish.snack}. As for when:"
+  check_reckoning(blocks[1], dossier, found)
+
+  culprit = dossier.culprit(found)
+  in_order = dossier.players.filter(player => player != culprit) + [culprit]
+  expect flat(blocks[2])
+    == in_order.map(player => alibi_with_remark(player, dossier, found)).join(" ")
+  expect flat(blocks[3]).contains("{culprit.name} is sentenced")
+}
+
+// The rules of NOTES.md that make it a fair puzzle, as the detective would meet them.
+fn check_fairness(dossier: Dossier, found: Finding) {
+  expect dossier.players.count(player => player.plays_on(found.beat)) <= 1
+  expect dossier.players.all(player => dossier.spare(player, found, found.beat).abs() >= 3)
+  expect dossier.players.any(player => {
+    dossier.spare(player, found, found.beat) < 0
+      and dossier.spare(player, found, found.beat - 16) >= 0
+  })
+}
+
+// However the game ends, it's the culprit who owns up, and the solution is the same.
+fn check_verdicts(game: Game, dossier: Dossier, found: Finding) {
+  culprit = dossier.culprit(found)
+  innocents = dossier.players.filter(player => player != culprit)
+  given_up = reply(game, "give up")
+  won = reply(game, "accuse {culprit.name}")
+  expect given_up.contains("{culprit.name} can bear it no longer")
+  expect between(won, "You name ", ".").ends_with(culprit.name)
+
+  solution = between(given_up, "raises a hand. ", " NOT SOLVED")
+  expect solution.cut(':').0.ends_with(culprit.name)
+  expect between(won, "observes perfectly. ", " SOLVED") == solution
+
+  for at, player in innocents {
+    var mistaken = copy game
+    rebuttal = flat(mistaken.respond("accuse {player.name}"))
+    expect rebuttal.contains("{player.name} {dossier.alibi(player, found)} You apologize")
+    expect not rebuttal.contains(culprit.name)
+
+    other = innocents[(at + 1) % innocents.size]
+    lost = reply(mistaken, "accuse {other.name}")
+    expect lost.contains("{other.name} {dossier.alibi(other, found)} You apologize")
+    expect after(lost, "glass of tea. ") == given_up
+  }
+}
+
+// A hint names people only as witnesses, and what it gives away is true.
+fn check_hints(take game: Game, ending: Str, dossier: Dossier, found: Finding) {
+  method = flat(game.respond("hint"))
+  errand = flat(game.respond("hint"))
+  [reckoning, advice] = game.respond("hint").split_text("\n\n").map(block => Text(block)) else {
+    panic("the last hint has two parts")
+  }
+
+  expect errand.contains("to the {found.dish.snack}, and home by way of the {found.prop}.")
+  expect errand.contains("follow the {found.prop} through")
+  expect ending.contains("when:\n\n{reckoning}\n\n")
+  expect flat(advice).ends_with("pace {found.dish.snack} {found.prop} compare {found.beat}")
+  for player in dossier.players { expect not (method + errand + advice).contains(player.name) }
+}
+
+fn check_ending(seed: u64) {
+  var game = Game(seed)
+  dossier = investigate(edit game)
+  found = dossier.finding()
+  ending = answer(game, "give up")
+  check_retelling(ending, dossier, found)
+  check_proof(ending, dossier, found)
+  check_fairness(dossier, found)
+  check_verdicts(game, dossier, found)
+  check_hints(game, ending, dossier, found)
+}
+
+test "the ending agrees with the tempo, the map and the witnesses" (seed: u64) {
+  check_ending(seed)
 }
 
 test "and does so in each of the first 200 mysteries" {
   set_time_limit(120s)
-  for seed in 1..=200 { check_retelling(u64(seed)) }
+  for seed in 1..=200 { check_ending(u64(seed)) }
 }
