@@ -44,3 +44,43 @@ test "an accusation has to be meant, and to name one person" {
 test "any bytes at all are read as something" (line: List<u8>) {
   expect (parse(line) == :blank) == line.trim().is_empty()
 }
+
+test "each person and thing is known by its own name" {
+  for person in Person.all {
+    expect parse("accuse {person.called}") == :accuse(person)
+    expect parse("accuse the {person.instrument}") == :accuse(person)
+  }
+
+  for prop in Prop.all {
+    expect parse("look at the {prop.name}") == :look(:prop(prop))
+  }
+
+  for snack in Snack.all {
+    expect parse("look at the {snack.name}") == :look(:snack(snack))
+    expect parse("look at the {snack.trace}") == :look(:snack(snack))
+  }
+}
+
+test person_named {
+  "flute"     => :ratna
+  "fiddle"    => :harjo
+  "xylophone" => :endang
+  "zither"    => :wulan
+  "drummer"   => :tari
+  "dalang"    => :darmo
+}
+
+test thing_named {
+  "bike"       => :prop(:bicycle)
+  "umbrella"   => :prop(:parasol)
+  "watermelon" => :prop(:melon)
+  "chair"      => :prop(:deckchair)
+  "stools"     => :prop(:stool)
+  "crackers"   => :snack(:krupuk)
+}
+
+test "a question can't be taken for an accusation, a hint or the end of the game" {
+  opening = each("ask sri to", "should I", "I don't", "who would", "sri,", "never", "don't")
+  expect parse("{opening} {each("accuse joko", "give up", "quit", "hint")}") is :ask(_, _)
+    | :muddled(_)
+}

@@ -1,3 +1,6 @@
+import ./dossier
+import ./staging { Accident, Happening }
+
 fn reply(seed: u64, line: Str) -> Text {
   var game = Game(seed)
   game.respond(line).words().list().join(" ")
@@ -140,5 +143,33 @@ test "any two words get an answer that fits the terminal" (seed: u64) {
       answer = game.respond("{first} {second}")
       expect not answer.is_empty() and answer.lines().all(line => line.size < 80)
     }
+  }
+}
+
+// The claims about statements stop short of their words, which this carries them on to.
+test "the words of each statement give the true beat and cause, even the gecko's" (seed: u64) {
+  var game = Game(seed)
+  heard = dossier.investigate(edit game)
+  Accident { incident, chain, happenings } = game.mystery.accident
+  for Happening { event, beat } in happenings {
+    thing = match event {
+      :fall(prop) => prop.name
+      :crash => "crash"
+      :sandal => "sandal"
+      :gecko => "gecko"
+    }
+
+    expect heard.beat_of("the {thing}") == beat
+  }
+
+  for at, prop in chain {
+    story = heard.stories[heard.witness_to(prop.name) else panic("nobody heard the {prop}")]
+    expect story.ends_with(
+      if at == 0 {
+        "smear of {incident.dish.snack.trace}.\""
+      } else {
+        "It was the {chain[at - 1].name} that knocked it.\""
+      }
+    )
   }
 }
