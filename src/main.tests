@@ -31,6 +31,32 @@ test "each line is answered before the next is typed" with scenarios {
   })
 }
 
+test "the exit code is 0 however the game ends, and nothing is answered after that" with scenarios {
+  (moves, last_words) = each(
+    ("accuse ratna", "You didn't miss a note either."),
+    ("accuse sri\naccuse joko", "There's another rehearsal next Thursday."),
+    ("give up", "There's another rehearsal next Thursday."),
+    ("quit", "run with --seed 3"),
+  )
+
+  with_game(() => {
+    run = run_command("--seed 3", input: "{moves}\nmap\n")
+    expect run.exit_code == 0 and run.stderr == ""
+    expect run.stdout.ends_with("{last_words}\n\n")
+  })
+}
+
+test "the prompt is shown on a terminal, and nowhere else" with scenarios {
+  with_game(() => {
+    expect not run_command("--seed 7", input: "map\n\nwho\n").stdout.contains(">")
+
+    process = start_command("--seed 7", has_terminal: true)
+    expect becomes_true(1s, () => process.terminal_output().ends_with("\n> "))
+    process.type_text("quit\n")
+    expect process.wait_for_exit(1s) == 0
+  })
+}
+
 test "a seed has to be a whole number that isn't negative" with scenarios {
   with_game(() => {
     expect run_command("--seed {each("rice", "-1")}").exit_code == 2

@@ -83,6 +83,16 @@ pub fn Part.of(pattern: Str, delay: Size = 0) -> Part {
 
 // Everybody joins in the opening note and the final gong.
 pub fn Part.sounds_on(self, beat: Beat) -> Bool {
+  // The other claims all lean on this function, so it has its own: a part repeats from gong to
+  // gong.
+  claim every gongs in 0..5 {
+    every at, is_note in @notes {
+      if beat == 16 * gongs + at + 1 { result == (is_note or beat == 80) }
+    }
+  }
+
+  claim if beat == 0 { result }
+
   beat == 0 or beat == last_beat or @notes[(beat - 1) % cycle_beats]
 }
 

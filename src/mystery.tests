@@ -41,6 +41,21 @@ test "any of the eight players may be guilty, and none of them usually is" {
   expect guilty.all((_, count) => 10 <= count <= 50)
 }
 
+// The bounds are about four standard deviations from the 200 that's expected.
+test "each of the six is as likely as the others to be guilty, and to tell of the bump" {
+  set_time_limit(120s)
+  var guilty = [0; 6], own_witness = 0
+  for seed in 0..1200 {
+    mystery = Mystery(u64(seed))
+    guilty[mystery.culprit_at] += 1
+    bump = mystery.statements.first_where(said => said.cause is :bumped(_))
+    if bump?.witness == mystery.culprit().person { own_witness += 1 }
+  }
+
+  expect guilty.all(count => 150 <= count <= 250)
+  expect 150 <= own_witness <= 250
+}
+
 test "a seed that runs out of draws gets the spare mystery" {
   expect deal(3, 1) is none
   expect deal_or_spare(3, 1) == Mystery(1)

@@ -28,3 +28,14 @@ test "the piece ends at least five times as fast as it began" (seed: u64) {
   tempo = evening_for(seed).rehearsal.tempo
   expect tempo.length_of(1) >= 5 * tempo.length_of(music.last_beat)
 }
+
+test "each prop falls onto the next piece of furniture along the walls" (seed: u64) {
+  Evening { rehearsal, accident } = evening_for(seed)
+  round_the_walls = wall_spots.filter_map(spot => {
+    rehearsal.furniture.first_where(item => item.spot == spot)?.prop
+  })
+
+  places = accident.chain.filter_map(prop => round_the_walls.find(prop))
+  expect places.size == 5
+  for at in 1..5 { expect (places[at] - places[at - 1]).abs() == 1 }
+}
