@@ -46,8 +46,6 @@ pub proof fn time_runs_forward(tempo: Tempo, from: Int, to: Int) {
 pub proof fn beats_are_in_order(tempo: Tempo) {
   claim every from in 0..=last_beat {
     every to in from..=last_beat { sounds_at(tempo, to) - sounds_at(tempo, from) >= to - from }
-  } by {
-    time_runs_forward(tempo, from, to)
   }
 }
 
@@ -123,13 +121,6 @@ pub fn Part.notes_after(self, gongs: Cycle) -> List<Int> {
   var notes = List<Int>()
   for beat in gong + 1..gong + cycle_beats + 1 {
     invariant notes.size == notes_between(self, gong, beat - 1)
-    invariant every note in gong + 1..beat {
-      if @sounds_on(note) { notes.has(note) }
-    }
-
-    invariant every at, note in notes {
-      gong < note < beat and @sounds_on(note) and notes_between(self, gong, note) == at + 1
-    }
 
     if @sounds_on(beat) { notes.push(beat) }
   }

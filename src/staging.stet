@@ -203,9 +203,6 @@ fn line_up(edit rng: Rng, chain: [Prop]) -> (List<Prop>, Int) {
 
   upright = rng.sample(left_out_of(chain), upright_count)
   first = rng.between(0, upright.size)
-  prove upright.size == 2
-  prove upright[0] != upright[1]
-  prove every prop in upright { not chain.has(prop) }
   (upright[..first] + chain + upright[first..], first)
 }
 
@@ -218,13 +215,7 @@ fn furnish(props: [Prop], spots: [Spot]) -> List<Furniture> {
   claim every at, prop in props { result.has(Furniture { prop, spot: spots[at] }) }
 
   furniture = List.filled_by(spots.size, at => Furniture { prop: props[at], spot: spots[at] })
-  prove every at, prop in props { furniture[at] == Furniture { prop, spot: spots[at] } }
-  prove furniture.all_distinct(item => item.prop)
-  spec in_line = furniture
-  sorted = furniture.sorted_by(item => item.prop.name)
-  proof permutation_distinct(sorted, in_line, item => item.prop)
-  proof permutation_has_same_items(sorted, in_line)
-  sorted
+  furniture.sorted_by(item => item.prop.name)
 }
 
 pub fn draw_evening(edit rng: Rng, company: [Person]) -> Evening {

@@ -154,7 +154,7 @@ fn cause_of(accident: Accident, event: Event) -> Cause {
   if at == 0 { :bumped(accident.incident.dish.snack) } else { :knocked(accident.chain[at - 1]) }
 }
 
-// Lists the events in the order that they're timed in.
+// Lists the events in the order that they're timed in, which ends with the bump.
 fn draw_order(edit rng: Rng, accident: Accident) -> List<Event> {
   proved require is_pratfall(accident)
   claim never panics
@@ -167,16 +167,13 @@ fn draw_order(edit rng: Rng, accident: Accident) -> List<Event> {
   knocked = shuffled(edit rng, falls[1..])
   prove knocked.size == 4
   proof permutation_distinct(knocked, falls[1..], event => event)
-  prove knocked.all_distinct(event => event)
   prove every at in 1..5 { knocked.has(falls[at]) }
-  prove every event in knocked {
-    any at in 1..5 { event == :fall(accident.chain[at]) }
-  }
 
   [Event.crash, :sandal, :gecko] + knocked + [falls[0]]
 }
 
-// Returns a witness for each event. The culprit is as likely as anyone to tell of the bump.
+// Returns a witness for each event. The drummer tells of the crash, and the puppeteer of the throw.
+// The culprit is as likely as any other player to tell of the bump.
 fn draw_witnesses(edit rng: Rng, evening: Evening, order: [Event]) -> List<Person> {
   proved require is_staged(evening.rehearsal, evening.accident)
   proved require order.size == 8 and order[0] == :crash and order.all_distinct(event => event)
@@ -188,7 +185,6 @@ fn draw_witnesses(edit rng: Rng, evening: Evening, order: [Event]) -> List<Perso
   company = evening.rehearsal.suspects.map(suspect => suspect.person)
   players = shuffled(edit rng, company)
   throw = order.find(:fall(evening.accident.thrower())) else panic("the pot is thrown")
-  proof permutation_distinct(players, company, person => person)
   prove players.size == 6 and players.all_distinct(person => person)
   prove every person in players { person != :tari and person != :darmo }
   prove every person in players { evening.rehearsal.is_present(person) }
@@ -213,6 +209,7 @@ pub fn draw_statements(edit rng: Rng, evening: Evening) -> List<Statement> {
       said.event == order[done] and said.witness == witnesses[done]
     }
 
+    // Each statement is true when it's made, and leans only on those before it.
     invariant every said in statements { is_true(said, evening.rehearsal, evening.accident) }
     invariant every done, said in statements {
       if said.landmark is :event(other) {
@@ -274,7 +271,6 @@ pub fn trail(statements: [Statement], event: Event) -> List<Statement>? {
   spec is_told = is_grounded(statements) and statements.any(said => said.event == event)
   var steps = List<Statement>(), next = event
   for taken, _ in statements {
-    invariant steps.size == taken
     invariant if taken == 0 {
       next == event
     } else {
@@ -307,9 +303,6 @@ proof fn offsets_add_up(steps: [Statement], hall: Rehearsal, accident: Accident,
     beat - steps.sum(step => step.offset),
   )
   decreases steps.size
-
-  prove accident.happenings.all_distinct(happening => happening.event)
-  prove falls_on(hall, accident, steps[0].landmark, beat - steps[0].offset)
 
   if steps.size > 1 {
     offsets_add_up(steps[1..], hall, accident, beat - steps[0].offset)
