@@ -23,7 +23,8 @@
 - A seed whose first 20,000 evenings all make poor puzzles gets the mystery of seed 1. No such seed
   is known.
 - Nobody makes or misses the errand by less than 0.3 s, and at most one suspect has a note on the
-  beat of the bump.
+  beat of the bump. The margin is that of the tighter side of the bump, and an alibi never quotes a
+  closer miss.
 - The tempo always matters: the culprit couldn't have done it one cycle later, and some innocent
   player could have one cycle earlier.
 - The bump is never timed directly by the music, so finding its beat takes two witnesses or more.

@@ -211,14 +211,15 @@ pub fn Dossier.alibi(self, player: Player, found: Finding) -> Text {
   needs = @needs(player, found.dish, found.prop)
   had = @had(player, found.beat)
   if had == (0, 0) { return "was playing on that very beat." }
-  if needs.0 > had.0 {
+  if needs.0 - had.0 >= 3 {
     return "needed {shown(needs.0)} to get there, and had {shown(had.0)}."
   }
 
-  if needs.1 > had.1 {
+  if needs.1 - had.1 >= 3 {
     return "needed {shown(needs.1)} to get back, and had {shown(had.1)}."
   }
 
+  expect had.0 - needs.0 >= 3 and had.1 - needs.1 >= 3
   "needed {shown(needs.0)} to get there and {shown(needs.1)} to get back, and had "
     + "{shown(had.0)} and {shown(had.1)}."
 }

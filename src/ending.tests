@@ -1,7 +1,7 @@
 // Checks the closing scenes against what the detective was told during the game.
 import ./dossier {
   Dossier, Finding, Player, after, answer, between, flat, investigate, number, reply, shown,
-  subject_of, word,
+  subject_of, tenths,
 }
 import ./game { Game }
 
@@ -243,4 +243,11 @@ test "the ending agrees with the tempo, the map and the witnesses" (seed: u64) {
 test "and does so in each of the first 200 mysteries" {
   set_time_limit(120s)
   for seed in 1..=200 { check_ending(u64(seed)) }
+}
+
+// In this mystery Joko is 0.1s short of getting there, and well short of getting back.
+test "an alibi quotes a side of the errand that's missed by 0.3s or more" {
+  ending = reply(Game(9), "give up")
+  joko = between(ending, "Joko needed ", "s.").words().list()
+  expect tenths(joko[0]) - tenths(joko[joko.size - 1]) >= 3
 }

@@ -1,6 +1,6 @@
 // The scenes that follow an accusation.
 import ./music { seconds }
-import ./mystery { Mystery, is_saved_by_tempo }
+import ./mystery { Mystery, clear_margin, is_saved_by_tempo }
 import ./page
 import ./rehearsal { Suspect }
 import ./retelling
@@ -27,7 +27,9 @@ fn alibi(mystery: Mystery, suspect: Suspect) -> Text {
 
   needed = suspect.errand(incident.dish, incident.bumped)
   free = suspect.free_time(mystery.rehearsal.tempo, incident.beat)
-  if needed.before > free.before {
+
+  // Whoever is only just short of getting there is well short of getting back, so that's quoted.
+  if needed.before - free.before >= clear_margin {
     "needed {seconds(needed.before)} to get there, and had {seconds(free.before)}"
   } else if needed.after > free.after {
     "needed {seconds(needed.after)} to get back, and had {seconds(free.after)}"

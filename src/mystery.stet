@@ -60,7 +60,7 @@ spec fn tempo_decides(hall: Rehearsal, incident: Incident) -> Bool {
 
 pub fn Mystery.culprit(self) -> Suspect { @rehearsal.suspects[@culprit_at] }
 
-const clear_margin = 3  // In tenths of a second. Nobody's fate hangs on less.
+pub const clear_margin = 3  // In tenths of a second. Nobody's fate hangs on less.
 
 // Returns the same incident at the same point of an earlier or later cycle.
 pub fn moved(incident: Incident, cycles: Int) -> Incident {
