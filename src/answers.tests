@@ -30,6 +30,15 @@ fn check_small_talk(game: Game, dossier: Dossier) {
       expect on_tempo.ends_with("{name}: \"Bu Tari is the one to ask about that.\"")
     }
 
+    for topic in ["your part", "the snacks", "the weather", "who is guilty"] {
+      expect reply(game, "ask {name} about {topic}").cut(':').0.ends_with(name)
+    }
+
+    // Any suspect may be the culprit, so they can swear only to their notes.
+    protest = reply(game, "{name}, did you do it?")
+    expect (protest.contains(" note") or protest.contains(" gong"))
+      == (name is not "Tari" | "Darmo")
+
     on_part = reply(game, "ask {name} about your part")
     expect on_part.contains("busy on every beat") == (name is "Tari" | "Darmo")
     expect reply(game, "ask {name} about {name}") == on_part

@@ -50,6 +50,9 @@ test "the prompt is shown on a terminal, and nowhere else" with scenarios {
   with_game(() => {
     expect not run_command("--seed 7", input: "map\n\nwho\n").stdout.contains(">")
 
+    fed = start_command("--seed 7", piped_input: "map\n".bytes, has_terminal: true)
+    expect fed.wait_for_exit(1s) == 0 and not fed.terminal_output().contains(">")
+
     process = start_command("--seed 7", has_terminal: true)
     expect becomes_true(1s, () => process.terminal_output().ends_with("\n> "))
     process.type_text("quit\n")

@@ -36,3 +36,14 @@ test "the culprit leaves, eats, bumps, sits and plays, once each and in that ord
   expect steps.all(step => story.count(step) == 1)
   expect steps.filter_map(step => story.find_bytes(step)).is_sorted()
 }
+
+test "a thing is still in motion only on the beat after it was set going" (seed: u64) {
+  mystery = Mystery(seed)
+  for (beat, text) in told_beats(mystery) {
+    for happening in mystery.accident.happenings {
+      if in_motion(happening.event) is some(words) and text.contains(words) {
+        expect beat == happening.beat + 1
+      }
+    }
+  }
+}

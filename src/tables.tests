@@ -5,7 +5,13 @@ import ./dossier {
 }
 import ./game { Game }
 
-fn blocks_of(text: Str) -> List<Text> { text.split_text("\n\n").map(block => Text(block)) }
+fn blocks_of(text: Str) -> List<Text> {
+  expect text.lines().all(line => line.size < 80)
+  text.split_text("\n\n").map(block => Text(block))
+}
+
+// The figures end under the ends of their headings.
+fn is_aligned(table: Str) -> Bool { Set.of(table.lines().map(line => line.size)).size == 1 }
 
 fn rows_of(block: Str) -> List<Text> { block.lines().map(line => flat(line)) }
 
@@ -96,6 +102,7 @@ fn check_strolls(game: Game, dossier: Dossier) {
   for place in places {
     blocks = blocks_of(answer(game, "pace {place[1..]}"))
     expect blocks[0] == "You pace out the walk to the {place[1..]}."
+    expect is_aligned(blocks[1])
     expect rows_of(blocks[1])
       == [Text("a pace paces each way")] + dossier.players.map(player => {
         paces = dossier.distance("@{player.name}", place)
@@ -114,6 +121,7 @@ fn check_errand(game: Game, dossier: Dossier, dish: MenuItem, prop: Str) {
     .contains("the {dish.snack}, takes some ({shown(dish.serving)}), mimes bumping the {prop},")
 
   rows = rows_of(blocks[1])
+  expect is_aligned(blocks[1])
   expect rows[0] == "paces to NEEDS paces NEEDS" and rows[1] == "a pace the bump BEFORE home AFTER"
   for at, player in dossier.players {
     [out, across, home] = dossier.legs(player, dish, prop)
