@@ -16,6 +16,7 @@
 
 ## Other rules
 - A note takes no time. A player may leave on one note, and sit down on the next.
+- Everybody joins in the opening note and the final gong, whatever their part.
 - The snack comes before the bump, and the first piece of furniture falls on the beat of the bump.
 - People walk across and down, never diagonally, and nothing blocks the way.
 - The gong, kenong and kempul players always come, with three of the five melody players. Each of
@@ -31,6 +32,7 @@
 - `pace` and `compare` work out whatever they're asked, and don't say whether it's what happened.
 - Accusing somebody who is absent, above suspicion or already cleared costs nothing.
 - A question that names nobody goes to whoever spoke last, and at first to the puppeteer.
-- Hints never name the culprit. A hint or a mistake only changes the last line of a win.
+- Hints never say who did it: they name the culprit only as they'd name any witness. A hint or a
+  mistake only changes the last line of a win.
 - The end of the input counts as `quit`. The exit code is 0 however the game ends.
 - The `> ` prompt is shown only on a terminal. Elsewhere the output is nothing but whole lines.

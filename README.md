@@ -32,25 +32,55 @@ Here's a short way through seed 3, which spoils it:
 The troupe and its sixteen-beat arrangement are invented. The instruments are Javanese, and real.
 
 ## What's proved
+These proofs are about the mystery as the game holds it, and about commands once they've been read.
+They stop short of the words that are printed or typed, which are only tested.
+
+For every seed:
+- Dealing finishes without a crash, and gives a mystery. If 20,000 evenings in a row fail the checks
+  below, it gives a spare one that passed them when the program was built.
+- Every witness's statement is true: its event came on the beat that it gives, and was bumped or
+  knocked over as it says. Each of the eight events has its own witness, who was in the hall.
+- A solver that sees only the hall and the statements arrives at the true snack, furniture and beat.
+  The trail to that beat goes through two witnesses or more.
+- The suspects are the gong, kenong and kempul players, and three different melody players.
+- In the timetable behind the retelling, the culprit is away for none of their notes, and stays at
+  the dish long enough to take the snack.
+
+Of time and distance:
 - The rule that picks the culprit gives a player time exactly when none of their notes falls at the
-  bump, or while they'd be away from their seat.
+  bump, or while they'd be away from their seat. A part repeats from gong to gong.
 - A later beat always sounds later, and the same run of beats is shorter one cycle on.
 - A walk is as long as the walk back, and a detour never shortens it.
-- Accusing the culprit wins, and nothing else does. An accusation loses the game only if it names a
-  second innocent player.
+
+Of a game:
+- Accusing the one suspect who had time wins, and nothing else does. An accusation loses the game
+  just when it names a second innocent suspect, and a first mistake is never forgotten.
+- Only accusing one of tonight's suspects, giving up or quitting can cost a chance or end the game.
+  Only `hint` counts as a hint.
 - The mystery never changes during a game, and a line that's refused as a muddle changes nothing.
 
 ## What's checked every time a mystery is dealt
-No mystery can skip these checks, and that much is proved.
+An evening that fails is thrown away. It's proved that every mystery, the spare included, meets
+these rules, so a check that's loosened or skipped fails the proof.
 - The culprit could have done it without missing a note, and nobody else could.
-- A solver that sees only the hall and the witnesses' statements arrives at the true snack,
-  furniture and beat.
+- Nobody makes or misses the errand by less than 0.3 s, and at most one suspect plays on the bump.
+- The culprit couldn't have done it one cycle later, and an innocent player could have one earlier.
 
 ## What's only tested
-- That dealing finishes. It draws evenings until one passes. In a run by hand of the first 100,000
-  seeds, the slowest took 13 ms.
-- That the printed words and tables say the right things, and that every witness is truthful. For
-  300 seeds and some random ones, a test detective reads only what's printed, does its own
-  arithmetic, finds one culprit, and checks each statement against the retelling.
-- Which beats a part sounds on, that paces match the map, reading what you type, the hints and the
-  retelling.
+- That seeds don't fall back on the spare. Each of the 60 pairs of a company and a culprit is dealt
+  within a fifth of the limit. In a run by hand of the first 100,000 seeds, the most evenings that
+  one needed was 2,517.
+- That the printed words and figures are true. A test detective reads only what's printed, and does
+  its own arithmetic. On random seeds, and on a fixed run of them, it:
+  - finds the one culprit (300 seeds)
+  - checks the retelling row by row, the alibis and their remarks on the tempo, the hints, and whom
+    each ending blames (200 seeds)
+  - asks every witness about each event, piece of furniture and colleague, and looks at the
+    furniture and the snacks (40 seeds)
+  - checks `tempo`, `compare` at every beat and `pace` for every errand against the map and the
+    players' parts (20 seeds).
+- That the statements' words give the true beats and causes.
+- That a seed always gives the same mystery, and that each suspect is as likely to be guilty.
+- Reading what you type, that no line crashes the game, the prompt and the exit code.
+
+Most of the jokes and descriptions are checked by nothing.
