@@ -74,3 +74,8 @@ test "every culprit in every company is dealt long before the draws run out" {
 
   expect dealt.size == 10 * 6
 }
+
+test "the suling and the rebab don't play the very same notes" {
+  hall = Mystery(each(40, 151)).rehearsal
+  expect hall.suspect(:ratna)?.part != hall.suspect(:harjo)?.part
+}
