@@ -26,6 +26,8 @@ pub type Mystery {
   // The evening and its testimony have all their parts.
   claim staging.is_staged(@rehearsal, @accident)
   claim testimony.is_complete(@statements, @rehearsal, @accident)
+  // Each instrument leaves different gaps.
+  claim @rehearsal.suspects.all_distinct(suspect => suspect.part)
   // The verdicts aren't close, and they hang on the tempo.
   claim is_clear_cut(@rehearsal, @accident.incident)
   claim tempo_decides(@rehearsal, @accident.incident)
