@@ -65,6 +65,7 @@ these rules, so a check that's loosened or skipped fails the proof.
 - The culprit could have done it without missing a note, and nobody else could.
 - Nobody makes or misses the errand by less than 0.3 s, and at most one suspect plays on the bump.
 - The culprit couldn't have done it one cycle later, and an innocent player could have one earlier.
+- No two suspects play the same part.
 
 ## What's only tested
 - That seeds don't fall back on the spare. Each of the 60 pairs of a company and a culprit is dealt

@@ -79,6 +79,16 @@ pub fn is_saved_by_tempo(suspect: Suspect, rehearsal: Rehearsal, incident: Incid
     and suspect.had_time(rehearsal.tempo, moved(incident, -1))
 }
 
+fn has_different_parts(suspects: [Suspect]) -> Bool {
+  claim result == suspects.all_distinct(suspect => suspect.part)
+
+  for at, suspect in suspects {
+    if suspects[..at].any(other => other.part == suspect.part) { return false }
+  }
+
+  true
+}
+
 // Most of the players are resting, no verdict is too close to call, and the tempo decides it: the
 // culprit couldn't have done it a cycle later, and somebody else could have a cycle earlier.
 fn is_good_puzzle(evening: Evening, culprit: Suspect) -> Bool {
@@ -102,6 +112,7 @@ fn deal(seed: u64, draws: Size) -> Mystery? {
     Evening { rehearsal, accident } = evening
     if rehearsal.only_one_with_time(accident.incident) != culprit_at { continue }
     if not is_good_puzzle(evening, rehearsal.suspects[culprit_at]) { continue }
+    if not has_different_parts(rehearsal.suspects) { continue }
 
     statements = testimony.draw_statements(edit rng, evening)
     return Mystery { rehearsal, accident, statements, culprit_at }
