@@ -173,3 +173,11 @@ test "the words of each statement give the true beat and cause, even the gecko's
     )
   }
 }
+
+// Joko, who plays the hanging gongs, did it in mystery 1, and Ratna in mystery 3.
+test "the word 'gong' doesn't always mean Karto" {
+  expect reply(1, "accuse the hanging gong player").starts_with("You name Mas Joko.")
+  expect reply(3, "I accuse Ratna of leaving before the second gong")
+    .starts_with("You name Mbak Ratna.")
+  expect reply(3, "After the third gong, what did you hear, Sri?").starts_with("Bu Sri")
+}
