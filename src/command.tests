@@ -1,3 +1,8 @@
+import ./briefing
+import ./dossier { between, word }
+import ./mystery { Mystery }
+import ./speech
+
 test "a question can be terse or polite" {
   expect parse(each("sri", "ask sri", "Talk to Bu Sri.", "Sri, what did you hear?", "ask kenong"))
     == :ask(:sri, :story)
@@ -83,4 +88,31 @@ test "a question can't be taken for an accusation, a hint or the end of the game
   opening = each("ask sri to", "should I", "I don't", "who would", "sri,", "never", "don't")
   expect parse("{opening} {each("accuse joko", "give up", "quit", "hint")}") is :ask(_, _)
     | :muddled(_)
+}
+
+test "a suspect is known by the words that the cast list has for their instrument" (seed: u64) {
+  for row in between(briefing.cast(Mystery(seed).rehearsal), "suspects:\n", "\nAbove").lines() {
+    person = Person.from_name(word(row, 1).lower_ascii()) else panic("each row has a name")
+    instrument = "the {between(row, " the ", ".")}"
+    for name in [instrument, "{instrument.trim_suffix("s")} player"] {
+      expect parse("accuse {name}") == :accuse(person)
+      expect parse("accuse {person.full_name()}, {name}") == :accuse(person)
+      expect parse("ask {name}") == :ask(person, :story)
+      expect parse("ask tari about {name}") == :ask(:tari, :person(person))
+      expect parse("pace {name} to the stool") == :pace([person], none, :stool)
+      expect parse("compare {name} at 37") == :compare([person], 37)
+    }
+  }
+}
+
+test "telling the time as a witness does names nobody" (seed: u64) {
+  for said in Mystery(seed).statements {
+    landmark = speech.landmark_name(said.landmark)
+    for time in ["before {landmark}", "two beats after {landmark.replace("big ", "")}"] {
+      expect parse("What happened {time}?") is :ask(none, _)
+      expect parse("{time}, Sri, what did you hear?") is :ask(some(:sri), _)
+      expect parse("I accuse Joko of leaving {time}") == :accuse(:joko)
+      expect parse("I accuse whoever left {time}") == :muddled(:bad_accusation)
+    }
+  }
 }
