@@ -31,6 +31,9 @@
 - The bump is never timed directly by the music, so finding its beat takes two witnesses or more.
 - `pace` and `compare` work out whatever they're asked, and don't say whether it's what happened.
 - Accusing somebody who is absent, above suspicion or already cleared costs nothing.
+- A player can be named by their instrument, and "the gong" is Karto's unless it's the kettle,
+  hanging or small one. An instrument that tells the time, as in "after the third gong", names
+  nobody.
 - A question that names nobody goes to whoever spoke last, and at first to the puppeteer.
 - Hints never say who did it: they name the culprit only as they'd name any witness. A hint or a
   mistake only changes the last line of a win.

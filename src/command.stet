@@ -40,6 +40,8 @@ pub type Command =
   | muddled(Muddle)
 
 table person_alias(word: Str) -> Person? {
+  "kettle"                         => :sri
+  "rack"                           => :dimas
   "flute"                          => :ratna
   "fiddle"                         => :harjo
   "xylophone"                      => :endang
@@ -47,6 +49,14 @@ table person_alias(word: Str) -> Person? {
   "drum" or "drummer" or "kendang" => :tari
   "puppeteer" or "dalang"          => :darmo
   else                             => none
+}
+
+// Karto's isn't the only gong. The word before it may say that it's somebody else's.
+table gong_player(word: Str) -> Person? {
+  "kettle" or "tall" => :sri
+  "hanging"          => :joko
+  "small"            => :dimas
+  else               => none
 }
 
 table thing_alias(word: Str) -> Topic? {
@@ -83,8 +93,18 @@ const story_words: List<Text> = [
 
 // A line with nothing but these and a name just asks for that person's story.
 const greeting_words: List<Text> = [
-  "ask", "talk", "speak", "question", "to", "with", "the", "player", "hello", "hi", "please", "i",
-  "mbah", "bu", "mas", "mbak", "pak", "dik", "ki",
+  "ask", "talk", "speak", "question", "to", "with", "hello", "hi", "please", "i",
+]
+
+// These go with a name, as in "Bu Sri, the tall kettle gong player".
+const naming_words: List<Text> = [
+  "mbah", "bu", "mas", "mbak", "pak", "dik", "ki", "the", "player", "big", "gongs", "of", "bamboo",
+  "two", "string",
+]
+
+const counting_words: List<Text> = [
+  "first", "second", "third", "fourth", "fifth", "1st", "2nd", "3rd", "4th", "5th", "next", "last",
+  "final",
 ]
 
 fn words_of(line: [u8]) -> List<Text> {
@@ -98,20 +118,37 @@ fn person_named(word: Str) -> Person? {
     else person_alias(word)
 }
 
+fn is_part_of_name(word: Str) -> Bool {
+  naming_words.has(word) or (person_named(word) else gong_player(word)) is not none
+}
+
+// Says whom a word names. An instrument that tells the time, as in "the third big gong" or "after
+// the siter's first note", names nobody.
+fn person_at(words: [Text], at: Int) -> Person? {
+  word = words[at]
+  if Person.from_name(word) is some(person) { return person }
+
+  lead = words[..at].last_items(3).last_where(earlier => earlier is not "the" | "big")
+    else return person_named(word)
+  if lead is "before" | "after" | "following" | "since" | "until" { return none }
+  if word is not "gong" | "gongs" { return person_named(word) }
+  if counting_words.has(lead) { return none }
+  gong_player(lead) else person_named(word)
+}
+
 fn thing_named(word: Str) -> Topic? {
   if Snack.from_name(word) is some(snack) { return :snack(snack) }
   if Prop.from_name(word.trim_suffix("s")) is some(prop) { return :prop(prop) }
   thing_alias(word)
 }
 
-fn without_repeats<T: Equal + Copy>(items: [T]) -> List<T> {
-  var result = List<T>()
-  for item in items { result.push_unique(item) }
-  result
-}
-
 fn people_in(words: [Text]) -> List<Person> {
-  without_repeats(words.filter_map(word => person_named(word)))
+  var people = List<Person>()
+  for at in 0..words.size {
+    if person_at(words, at) is some(person) { people.push_unique(person) }
+  }
+
+  people
 }
 
 // A thing that's named outweighs a general subject, as in "how fast did the ladder fall".
@@ -137,7 +174,7 @@ fn parse_question(words: [Text]) -> Command {
   if words.any(word => story_words.has(word)) { return :ask(who, :story) }
   if who is none { return :muddled(:not_understood) }
 
-  is_greeting = words.all(word => greeting_words.has(word) or person_named(word) is not none)
+  is_greeting = words.all(word => greeting_words.has(word) or is_part_of_name(word))
   :ask(who, if is_greeting { :story } else { :unknown })
 }
 

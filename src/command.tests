@@ -116,3 +116,9 @@ test "telling the time as a witness does names nobody" (seed: u64) {
     }
   }
 }
+
+test "the gongs can be listed together, and only a gong is counted" {
+  expect parse("compare gong, hanging gong and kettle gong")
+    == :compare([:karto, :joko, :sri], none)
+  expect parse("Next, the drummer: what did you hear?") == :ask(:tari, :story)
+}
