@@ -181,3 +181,10 @@ test "the word 'gong' doesn't always mean Karto" {
     .starts_with("You name Mbak Ratna.")
   expect reply(3, "After the third gong, what did you hear, Sri?").starts_with("Bu Sri")
 }
+
+test "an accusation that's only half understood doesn't blame whoever it mentions" {
+  var game = Game(3)
+  line = each("accuse Ratan, not Sri", "accuse Sri's neighbor", "accuse Sri or Jokko")
+  expect game.respond(line) == briefing.puzzled(:bad_accusation)
+  expect game.inquest == Game(3).inquest
+}
