@@ -122,3 +122,36 @@ test "the gongs can be listed together, and only a gong is counted" {
     == :compare([:karto, :joko, :sri], none)
   expect parse("Next, the drummer: what did you hear?") == :ask(:tari, :story)
 }
+
+// Any word that the game doesn't know could be a "not", or somebody else's name mistyped.
+test "no unknown word can come before or beside the name of the accused" (
+  person: Person,
+  letters: List<u8>,
+) {
+  unknown = "q" + letters.map(letter => "{Char(97 + letter % 26)}").join("")
+  name = each(person.full_name(), "the {person.instrument} player")
+  accused = each(
+    "{unknown} {name}",
+    "the {unknown} of {name}",
+    "{name} {unknown}",
+    "{name} or {unknown}",
+    "{name}'s {unknown}",
+    "anyone but {name}",
+    "whoever sat with {name}",
+  )
+  expect parse("accuse {accused}{each("", " of taking the satay")}") == :muddled(:bad_accusation)
+}
+
+test "an accusation may go on to say what was done" (person: Person) {
+  name = each(person.full_name(), "you, {person.called}", "the {person.instrument} player")
+  charge = each(
+    "!",
+    ", please",
+    " of ruining the battle",
+    ", who had the time",
+    " because nobody else could have",
+    ", with the klepon, at beat 41",
+    " satay stool 37",
+  )
+  expect parse("I accuse {name}{charge}") == :accuse(person)
+}
