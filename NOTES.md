@@ -30,6 +30,9 @@
   player could have one cycle earlier.
 - The bump is never timed directly by the music, so finding its beat takes two witnesses or more.
 - `pace` and `compare` work out whatever they're asked, and don't say whether it's what happened.
+- An accusation begins with one player's name, and may go on to a charge, as in "accuse Sri of
+  taking the satay". With a second name, or a word before the charge that the game doesn't know,
+  it's refused.
 - Accusing somebody who is absent, above suspicion or already cleared costs nothing.
 - A player can be named by their instrument, and "the gong" is Karto's unless it's the kettle,
   hanging or small one. An instrument that tells the time, as in "after the third gong", names

@@ -79,5 +79,5 @@ pub table puzzled(muddle: Muddle) -> Str {
   :everyone_at_once => "Eight people answer at once, in perfect rhythm. Ask one at a time."
   :bad_beat         => "Give one beat from 1 to 80. Five beats after the second gong is: compare 37"
   :bad_route        => "Name one snack, one piece of furniture, or both, as in: pace satay stool"
-  :bad_accusation   => "Name just one player, as in: accuse sri"
+  :bad_accusation   => "Name just one player, and nothing else, as in: accuse sri"
 }

@@ -210,8 +210,25 @@ fn parse_compare(words: [Text]) -> Command {
   :muddled(:bad_beat)
 }
 
+// Whether this word goes on from who did it to what they did, as in "of taking the satay".
+fn starts_charge(word: Str) -> Bool {
+  word is "of" | "for" | "who" | "because" | "with" | "at" | "on" or thing_named(word) is not none
+}
+
+// An accusation can cost the game, so no word is skipped until the charge begins. It might be a
+// "not", or another name that's mistyped.
 fn parse_accusation(words: [Text]) -> Command {
   [person] = people_in(words) else return :muddled(:bad_accusation)
+  var is_named = false
+  for at, word in words {
+    if is_named and starts_charge(word) { break }
+    if not is_part_of_name(word) and word is not "you" | "please" | "now" {
+      return :muddled(:bad_accusation)
+    }
+
+    if person_at(words, at) is not none { is_named = true }
+  }
+
   :accuse(person)
 }
 
