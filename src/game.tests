@@ -188,3 +188,8 @@ test "an accusation that's only half understood doesn't blame whoever it mention
   expect game.respond(line) == briefing.puzzled(:bad_accusation)
   expect game.inquest == Game(3).inquest
 }
+
+// In mystery 3 Bu Tari says that the crash came then, which is beat 55.
+test "a count of beats isn't taken for the number of a beat" {
+  expect reply(3, "compare 7 beats after the third big gong") == briefing.puzzled(:bad_beat)
+}
