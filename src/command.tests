@@ -155,3 +155,26 @@ test "an accusation may go on to say what was done" (person: Person) {
   )
   expect parse("I accuse {name}{charge}") == :accuse(person)
 }
+
+test "a time that's counted from a landmark is never compared as some other beat" (seed: u64) {
+  for said in Mystery(seed).statements {
+    count = said.offset.abs()
+    landmark = speech.landmark_name(said.landmark)
+    for distance in [speech.beats(count), "{count} beats", "{count} strokes", "{count}"] {
+      for direction in ["before", "after"] {
+        expect parse("compare {distance} {direction} {landmark}") == :muddled(:bad_beat)
+      }
+    }
+
+    expect parse("compare {count} beats {each("earlier", "later")}") == :muddled(:bad_beat)
+    if said.landmark is not :event(_) {
+      expect parse("compare {landmark} + {count}") == :muddled(:bad_beat)
+    }
+  }
+}
+
+test "a beat's own number can be given in a sentence" (beat: Beat) {
+  if beat == 0 { return }
+  words = each("at beat", "around", "the parts before and after", "before and after beat")
+  expect parse("compare {words} {beat}{each("", ", please")}") == :compare([], beat)
+}
