@@ -30,6 +30,7 @@
   player could have one cycle earlier.
 - The bump is never timed directly by the music, so finding its beat takes two witnesses or more.
 - `pace` and `compare` work out whatever they're asked, and don't say whether it's what happened.
+- `compare` takes a beat's own number. A count, such as "7 beats after the third gong", is refused.
 - An accusation begins with one player's name, and may go on to a charge, as in "accuse Sri of
   taking the satay". With a second name, or a word before the charge that the game doesn't know,
   it's refused.

@@ -122,6 +122,8 @@ fn is_part_of_name(word: Str) -> Bool {
   naming_words.has(word) or (person_named(word) else gong_player(word)) is not none
 }
 
+fn is_direction(word: Str) -> Bool { word is "before" | "after" | "following" | "since" | "until" }
+
 // Says whom a word names. An instrument that tells the time, as in "the third big gong" or "after
 // the siter's first note", names nobody.
 fn person_at(words: [Text], at: Int) -> Person? {
@@ -130,7 +132,7 @@ fn person_at(words: [Text], at: Int) -> Person? {
 
   lead = words[..at].last_items(3).last_where(earlier => earlier is not "the" | "big")
     else return person_named(word)
-  if lead is "before" | "after" | "following" | "since" | "until" { return none }
+  if is_direction(lead) { return none }
   if word is not "gong" | "gongs" { return person_named(word) }
   if counting_words.has(lead) { return none }
   gong_player(lead) else person_named(word)
@@ -200,7 +202,16 @@ fn parse_pace(words: [Text]) -> Command {
   :pace(people_in(words), snacks.first(), props.first())
 }
 
+// Whether a time is counted from a landmark, as in "7 beats after the third gong".
+fn is_counted(words: [Text]) -> Bool {
+  sentence = words.join(" ").replace("before and after", "around")
+  sentence.words()
+    .any(word => is_direction(word) or counting_words.has(word) or word is "earlier" | "later")
+}
+
 fn parse_compare(words: [Text]) -> Command {
+  if is_counted(words) { return :muddled(:bad_beat) }
+
   numbers = words.filter(word => word.bytes.any(byte => byte.is_digit()))
   if numbers.is_empty() { return :compare(people_in(words), none) }
   if numbers is [digits] and digits.to_int() is some(beat) and 1 <= beat <= music.last_beat {
