@@ -193,3 +193,9 @@ test "an accusation that's only half understood doesn't blame whoever it mention
 test "a count of beats isn't taken for the number of a beat" {
   expect reply(3, "compare 7 beats after the third big gong") == briefing.puzzled(:bad_beat)
 }
+
+test "a question reaches the witness that it's put to" {
+  expect reply(3, "What do you know about the ladder, Ratna?").contains("The ladder came down")
+  expect reply(3, "Did Joko leave, Sri?").starts_with("Bu Sri")
+  expect reply(3, "Tell me all about the plank").starts_with("Ki Darmo")
+}
