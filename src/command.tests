@@ -178,3 +178,41 @@ test "a beat's own number can be given in a sentence" (beat: Beat) {
   words = each("at beat", "around", "the parts before and after", "before and after beat")
   expect parse("compare {words} {beat}{each("", ", please")}") == :compare([], beat)
 }
+
+test "a question means the same wherever its listener is named, if at all" (
+  listener: Person,
+  other: Person,
+  prop: Prop,
+) {
+  (question, topic) = each(
+    ("what did you hear", Topic.story),
+    ("is that all you heard", Topic.story),
+    ("what do you know about the {prop.name}", Topic.prop(prop)),
+    ("tell me all about the {prop.name}", Topic.prop(prop)),
+    ("what about all the snacks", Topic.food),
+    ("what about your part", Topic.part),
+    ("what about {other.called}", Topic.person(other)),
+  )
+  name = each(listener.full_name(), "{listener.instrument} player")
+  expect parse("{name}, {question}?") == :ask(listener, topic)
+  expect parse("{question}, {name}?") == :ask(listener, topic)
+  expect parse("{question}?") == :ask(none, topic)
+  expect parse("Did {other.called} leave, {name}?") is :ask(who, _) and who == listener
+}
+
+test "a name at the end doesn't take a question from the one it began with" {
+  expect parse("ask sri about the gong player, Karto") == :ask(:sri, :person(:karto))
+}
+
+test "a question to everybody is refused" {
+  expect parse(
+    each(
+      "ask all",
+      "ask everyone about the stool",
+      "what did you all hear?",
+      "ask them all",
+      "All of you, what happened?",
+      "ask all the players",
+    )
+  ) == :muddled(:everyone_at_once)
+}
