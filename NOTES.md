@@ -38,6 +38,8 @@
 - A player can be named by their instrument, and "the gong" is Karto's unless it's the kettle,
   hanging or small one. An instrument that tells the time, as in "after the third gong", names
   nobody.
+- A question goes to the name that opens it, or else to one that closes it after a comma, or else to
+  the first name before any "about".
 - A question that names nobody goes to whoever spoke last, and at first to the puppeteer.
 - Hints never say who did it: they name the culprit only as they'd name any witness. A hint or a
   mistake only changes the last line of a win.

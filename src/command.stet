@@ -107,6 +107,11 @@ const counting_words: List<Text> = [
   "final",
 ]
 
+const everybody_phrases: List<Text> = [
+  "everyone", "everybody", "ask all", "to all", "you all", "them all", "all of you",
+  "all the players",
+]
+
 fn words_of(line: [u8]) -> List<Text> {
   spaced = line.map(byte => if byte.is_letter() or byte.is_digit() { byte } else { ' ' })
   spaced.lower_ascii().words().map(word => word.utf8_lossy())
@@ -153,31 +158,47 @@ fn people_in(words: [Text]) -> List<Person> {
   people
 }
 
+fn has_phrase(words: [Text], phrases: [Text]) -> Bool {
+  sentence = " {words.join(" ")} "
+  phrases.any(phrase => sentence.contains(" {phrase} "))
+}
+
 // A thing that's named outweighs a general subject, as in "how fast did the ladder fall".
 fn topic_in(words: [Text]) -> Topic? {
   if words.filter_map(word => thing_named(word)).first() is some(thing) { return thing }
   if words.filter_map(word => subject(word)).first() is some(topic) { return topic }
-
-  sentence = " {words.join(" ")} "
-  if [" do it ", " did it ", " it you "].any(phrase => sentence.contains(phrase)) { return :guilt }
+  if has_phrase(words, ["do it", "did it", "it you"]) { return :guilt }
   none
+}
+
+fn is_greeting(word: Str) -> Bool { greeting_words.has(word) or is_part_of_name(word) }
+
+// Moves a closing name to the front, as in "What about the ladder, Sri?", unless the question opens
+// with one.
+fn listener_first(line: [u8]) -> List<Text> {
+  words = words_of(line)
+  (question, some(ending)) = line.cut_last(',') else return words
+  closing = words_of(ending)
+  opening = words[..words.find_where(word => not is_greeting(word)) else words.size]
+  if not people_in(opening).is_empty() or not closing.all(word => is_greeting(word)) {
+    return words
+  }
+
+  closing + words_of(question)
 }
 
 // Names before "about" say who's being asked, and names after it are the topic.
 fn parse_question(words: [Text]) -> Command {
   about = words.find_where(word => word == "about") else words.size
   who = people_in(words[..about]).first()
-  if who is none and words.any(word => word is "everyone" | "everybody" | "all") {
-    return :muddled(:everyone_at_once)
-  }
+  if who is none and has_phrase(words, everybody_phrases) { return :muddled(:everyone_at_once) }
 
   if people_in(words[about..]).first() is some(other) { return :ask(who, :person(other)) }
   if topic_in(words) is some(topic) { return :ask(who, topic) }
   if words.any(word => story_words.has(word)) { return :ask(who, :story) }
   if who is none { return :muddled(:not_understood) }
 
-  is_greeting = words.all(word => greeting_words.has(word) or is_part_of_name(word))
-  :ask(who, if is_greeting { :story } else { :unknown })
+  :ask(who, if words.all(word => is_greeting(word)) { :story } else { :unknown })
 }
 
 fn parse_look(words: [Text]) -> Command {
@@ -262,6 +283,6 @@ pub fn parse(line: [u8]) -> Command {
     ["pace", ..] => parse_pace(words[1..])
     ["compare" | "parts" | "lay", ..] => parse_compare(words[1..])
     ["accuse", ..] => parse_accusation(words[1..])
-    else => parse_question(words)
+    else => parse_question(listener_first(line))
   }
 }
