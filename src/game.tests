@@ -199,3 +199,10 @@ test "a question reaches the witness that it's put to" {
   expect reply(3, "Did Joko leave, Sri?").starts_with("Bu Sri")
   expect reply(3, "Tell me all about the plank").starts_with("Ki Darmo")
 }
+
+test "a note that compare shows outside a player's part has been explained" {
+  expect reply(3, "ask joko about his part").contains("I play on beat 12.")
+  expect reply(3, "compare joko 79").ends_with("Joko kempul 76 0.9s 80 0.3s")
+  expect reply(3, "compare karto 3").contains("Karto gong 0 7.2s 16")
+  expect reply(3, "help").contains("beats 0 and 80")
+}
