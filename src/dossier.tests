@@ -2,7 +2,9 @@
 // it. None of this calls the game's own arithmetic, or looks at its mystery.
 import ./game { Game }
 
-pub data Player { name: Text, instrument: Text, notes: List<Int>, stride: Int }
+// `notes` are beats of each cycle, and `joins` are the beats of the piece on which everybody plays.
+pub data Player { name: Text, instrument: Text, notes: List<Int>, joins: List<Int>, stride: Int }
+
 pub data MenuItem { snack: Text, serving: Int, trace: Text }
 
 // Tenths of a second, before the bump and after it.
@@ -56,13 +58,15 @@ pub fn row_of(table: Str, name: Str) -> Text {
 }
 
 fn read_players(edit game: Game) -> List<Player> {
+  together = between(flat(game.opening()), "Everybody also plays on", ",")
+  joins = together.words().filter_map(n => n.to_int())
   var players = List<Player>()
   for row in between(game.respond("who"), "suspects:\n", "\nAbove").lines() {
     name = word(row, 1)
     answer = flat(game.respond("ask {name} about your part"))
     notes = between(answer, "I play on", ".").replace(",", "").words().filter_map(n => n.to_int())
     stride = tenths(between(after(answer, "on tiptoe"), ": ", " a pace"))
-    players.push(Player { name, instrument: word(row, 2), notes, stride })
+    players.push(Player { name, instrument: word(row, 2), notes, joins, stride })
   }
 
   players
@@ -173,9 +177,8 @@ pub fn Dossier.needs(self, player: Player, dish: MenuItem, prop: Str) -> Times {
   ((legs[0] + legs[1]) * player.stride + dish.serving, legs[2] * player.stride)
 }
 
-// Everybody joins in the opening note and the final gong.
 pub fn Player.plays_on(self, beat: Int) -> Bool {
-  beat == 0 or beat == 80 or @notes.any(note => note % 16 == beat % 16)
+  @joins.has(beat) or @notes.any(note => note % 16 == beat % 16)
 }
 
 // Returns the beats of the nearest note on each side.
