@@ -16,7 +16,8 @@
 
 ## Other rules
 - A note takes no time. A player may leave on one note, and sit down on the next.
-- Everybody joins in the opening note and the final gong, whatever their part.
+- Everybody joins in the opening note and the final gong, whatever their part. The opening note
+  isn't counted as a gong.
 - The snack comes before the bump, and the first piece of furniture falls on the beat of the bump.
 - People walk across and down, never diagonally, and nothing blocks the way.
 - The gong, kenong and kempul players always come, with three of the five melody players. Each of

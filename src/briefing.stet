@@ -32,7 +32,8 @@ pub fn counting() -> Text {
   page.paragraph(
     "The battle music is {music.last_beat} beats long. The big gong falls on beats 16, 32, 48, 64 "
       + "and 80, and each player repeats the same part from gong to gong. But the drummer kept "
-      + "speeding up, so the same rest was shorter every time it came round."
+      + "speeding up, so the same rest was shorter every time it came round. Everybody also "
+      + "plays on beats 0 and 80, to open and close the piece. Beat 0 isn't counted as a gong."
   )
 }
 
