@@ -206,3 +206,5 @@ test "a note that compare shows outside a player's part has been explained" {
   expect reply(3, "compare karto 3").contains("Karto gong 0 7.2s 16")
   expect reply(3, "help").contains("beats 0 and 80")
 }
+
+test "the lamp can be looked at" { expect reply(3, "look at the lamp").contains("lamp lights") }
