@@ -79,6 +79,17 @@ fn check_looks(game: Game, dossier: Dossier) {
   }
 }
 
+// The game offers a look at anything on the map, and the help at the furniture.
+fn check_labels(game: Game, dossier: Dossier) {
+  refusal = reply(game, "look at the weather")
+  labels = dossier.map.cut_text("@ a seat").0
+    .words()
+    .filter(label => { label != "THE" and label.bytes.any(byte => byte.is_letter()) })
+
+  for label in labels { expect reply(game, "look at the {label}") != refusal }
+  expect reply(game, "look at the furniture") != refusal
+}
+
 // The notebook has each witness's own words, under their name.
 fn check_notebook(game: Game, dossier: Dossier) {
   entries = dossier.stories.map((name, story) => {
@@ -94,6 +105,7 @@ fn check_answers(seed: u64) {
   check_questions(game, dossier)
   check_small_talk(game, dossier)
   check_looks(game, dossier)
+  check_labels(game, dossier)
   check_notebook(game, dossier)
 }
 
