@@ -205,6 +205,7 @@ fn parse_look(words: [Text]) -> Command {
   if topic_in(words) is some(topic) { return :look(topic) }
   if people_in(words).first() is some(person) { return :look(:person(person)) }
   if words.all(word => word is "at" | "the" | "around" | "hall" | "map") { return :map }
+  if words.any(word => word is "lamp" | "screen" | "furniture") { return :map }
   :look(:unknown)
 }
 
