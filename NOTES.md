@@ -4,6 +4,9 @@
 - The spec doesn't say what a wrong accusation costs. One is forgiven, and the second ends the
   game, so that six suspects can't just be tried in turn.
 - "Two strokes later" is read as two beats of the drummer's pulse.
+- "Each instrument leaves different gaps" is read as no two suspects having the very same part. The
+  suling and the rebab may still play the same phrase at different points of the cycle, and so rest
+  for as many beats.
 
 ## Rules that must always hold
 1. Exactly one player had time to do it, whatever the seed.

@@ -44,20 +44,23 @@ For every seed:
   The trail to that beat goes through two witnesses or more.
 - The suspects are the gong, kenong and kempul players, and three different melody players.
 - In the timetable behind the retelling, the culprit is away for none of their notes, and stays at
-  the dish long enough to take the snack.
+  the dish long enough to take the snack. That they walk at their own speed there is only tested.
 
 Of time and distance:
 - The rule that picks the culprit gives a player time exactly when none of their notes falls at the
-  bump, or while they'd be away from their seat. A part repeats from gong to gong.
+  bump, or while they'd be away from their seat. A part repeats from gong to gong, except that
+  everybody plays on beats 0 and 80.
 - A later beat always sounds later, and the same run of beats is shorter one cycle on.
-- A walk is as long as the walk back, and a detour never shortens it.
+- A walk is as long as the walk back, and a detour never shortens it. That its paces are those on
+  the map is only tested.
 
 Of a game:
 - Accusing the one suspect who had time wins, and nothing else does. An accusation loses the game
   just when it names a second innocent suspect, and a first mistake is never forgotten.
 - Only accusing one of tonight's suspects, giving up or quitting can cost a chance or end the game.
   Only `hint` counts as a hint.
-- The mystery never changes during a game, and a line that's refused as a muddle changes nothing.
+- The mystery never changes during a game, and a line that's refused as unclear changes nothing.
+  Which lines are refused, and whom a line names, is only tested.
 
 ## What's checked every time a mystery is dealt
 An evening that fails is thrown away. It's proved that every mystery, the spare included, meets
@@ -76,12 +79,15 @@ these rules, so a check that's loosened or skipped fails the proof.
   - finds the one culprit (300 seeds)
   - checks the retelling row by row, the alibis and their remarks on the tempo, the hints, and whom
     each ending blames (200 seeds)
-  - asks every witness about each event, piece of furniture and colleague, and looks at the
-    furniture and the snacks (40 seeds)
+  - asks every witness about each event, piece of furniture and colleague, and looks at
+    everything on the map (40 seeds)
   - checks `tempo`, `compare` at every beat and `pace` for every errand against the map and the
     players' parts (20 seeds).
 - That the statements' words give the true beats and causes.
 - That a seed always gives the same mystery, and that each suspect is as likely to be guilty.
-- Reading what you type, that no line crashes the game, the prompt and the exit code.
+- Reading what you type. The game's own words for players and times are typed back to it, and
+  accusations are tried with unknown words in them. It goes by the words that it knows, so an
+  unusual question can still get an answer on another topic.
+- That no line crashes the game, the prompt and the exit code.
 
 Most of the jokes and descriptions are checked by nothing.
