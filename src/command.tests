@@ -166,7 +166,10 @@ test "a time that's counted from a landmark is never compared as some other beat
       }
     }
 
-    expect parse("compare {count} beats {each("earlier", "later")}") == :muddled(:bad_beat)
+    for direction in ["earlier", "later"] {
+      expect parse("compare {count} beats {direction}") == :muddled(:bad_beat)
+    }
+
     if said.landmark is not :event(_) {
       expect parse("compare {landmark} + {count}") == :muddled(:bad_beat)
     }
