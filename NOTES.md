@@ -1,12 +1,11 @@
 # Notes
 
 ## Open questions about the spec
-- The spec doesn't say what a wrong accusation costs. One is forgiven, and the second ends the
-  game, so that six suspects can't just be tried in turn.
-- "Two strokes later" is read as two beats of the drummer's pulse.
-- "Each instrument leaves different gaps" is read as no two suspects having the very same part. The
-  suling and the rebab may still play the same phrase at different points of the cycle, and so rest
-  for as many beats.
+- "Three questions couldn't settle it" is read as: no way of choosing them singles out every beat
+  that the stories allow. That's any beat which keeps all eight events within the piece. Working
+  back from who had time isn't counted on, here or in the hints.
+- "The pot" in a timing question always means its throw. So "when did the pot land" is answered
+  about the throw, and "when did the pot crash" names two events, and is refused.
 
 ## Rules that must always hold
 1. Exactly one player had time to do it, whatever the seed.
@@ -16,8 +15,17 @@
 5. Beats, seconds and paces agree wherever I meet them, and the drummer only ever speeds up.
 6. If I accuse the right player I win, and an innocent player is never blamed.
 7. The same seed gives the same mystery, and a line that isn't understood costs me nothing.
+8. On every hard night, three questions, each chosen from what I've been told, can settle the bump's
+   beat without luck.
+9. Every answer to a timing question is true, the culprit's too.
+10. Until a hard night ends, only my three answers tie any event to the music.
 
 ## Other rules
+- On an ordinary night one wrong accusation is forgiven, and the second ends the game. On a hard
+  night the first one does.
+- A stroke is one beat of the drummer's pulse.
+- No two suspects have the very same part. The suling and the rebab may still play the same phrase
+  at different points of the cycle.
 - A note takes no time. A player may leave on one note, and sit down on the next.
 - Everybody joins in the opening note and the final gong, whatever their part. The opening note
   isn't counted as a gong.
@@ -25,14 +33,15 @@
 - People walk across and down, never diagonally, and nothing blocks the way.
 - The gong, kenong and kempul players always come, with three of the five melody players. Each of
   the six is as likely as the others to be guilty. The drummer and the puppeteer never are.
-- A seed whose first 20,000 evenings all make poor puzzles gets the mystery of seed 1. No such seed
-  is known.
+- A seed whose first 20,000 evenings all make poor puzzles gets the mystery of seed 1, or its hard
+  night. No such seed is known.
 - Nobody makes or misses the errand by less than 0.3 s, and at most one suspect has a note on the
   beat of the bump. The margin is that of the tighter side of the bump, and an alibi never quotes a
   closer miss.
 - The tempo always matters: the culprit couldn't have done it one cycle later, and some innocent
   player could have one cycle earlier.
-- The bump is never timed directly by the music, so finding its beat takes two witnesses or more.
+- On an ordinary night the bump is never timed directly by the music, so finding its beat takes two
+  witnesses or more.
 - `pace` and `compare` work out whatever they're asked, and don't say whether it's what happened.
 - `compare` takes a beat's own number. A count, such as "7 beats after the third gong", is refused.
 - An accusation begins with one player's name, and may go on to a charge, as in "accuse Sri of
@@ -44,8 +53,30 @@
   nobody.
 - A question goes to the name that opens it, or else to one that closes it after a comma, or else to
   the first name before any "about".
-- A question that names nobody goes to whoever spoke last, and at first to the puppeteer.
+- A question that names nobody goes to whoever spoke last, and at first to the puppeteer. A timing
+  question never does.
 - Hints never say who did it: they name the culprit only as they'd name any witness. A hint or a
   mistake only changes the last line of a win.
 - The end of the input counts as `quit`. The exit code is 0 however the game ends.
 - The `> ` prompt is shown only on a terminal. Elsewhere the output is nothing but whole lines.
+
+## Other rules of a hard night
+- The evening, culprit and witnesses are the seed's usual ones. If three questions couldn't settle
+  that evening, the same company and culprit get the next good one that they could.
+- A story never mentions a gong or a note. A fall is timed from the fall that caused it, the crash
+  from the pot's throw, the sandal from the crash and the gecko from the first fall, which has no
+  time itself.
+- Any question with the word "when" is a timing question. It's refused unless it names one player
+  and one event. The pot and the furniture that threw it are one event. A snack is no event, even
+  "sticky rice" or "rice balls". A command with "when" in it, such as an accusation, stays a command.
+- A suspect places the event on one of their own notes, or between that note and their next. A note
+  on a gong's beat is called by the gong, and beat 0 is "the opening". It isn't their story.
+- There are three timing questions. Asking the same player about the same event again is free, even
+  when none are left. So is a question that's refused, is put to the drummer or the puppeteer, names
+  somebody or something absent, or is about furniture that didn't move.
+- Whoever answers a timing question has spoken last. A fourth new question changes nothing.
+- `notes` lists the stories, each timing answer once in the order asked, who is still to be heard,
+  and how many questions are left.
+- Hints use only what's been heard. The last one suggests a timing question, which is sure to lead
+  to the beat if any is. Once one beat is left, or no question is, it lists the beats that still fit.
+- The ending proves the beat by the questions that the hints would have suggested from the start.
