@@ -1,11 +1,14 @@
 // Deals evenings until one makes a fair puzzle.
 import random
+import ./hearsay
 import ./music
+import ./night { Night }
 import ./rehearsal { Incident, Rehearsal, Suspect, has_to_spare, misses_no_note }
 import ./staging { Accident, Evening }
 import ./testimony { Statement }
 
 pub type Mystery {
+  pub readonly night: Night,
   pub readonly rehearsal: Rehearsal,
   pub readonly accident: Accident,
   pub readonly statements: List<Statement>,
@@ -15,17 +18,22 @@ pub type Mystery {
   claim every at, suspect in @rehearsal.suspects {
     misses_no_note(suspect, @rehearsal.tempo, @accident.incident) == (at == @culprit_at)
   }
-  // The statements are enough to work out what happened.
-  claim testimony.deduce(@rehearsal, @statements) == @accident.incident
+  // On an ordinary night, the statements are enough to work out what happened.
+  claim if @night == :ordinary {
+    testimony.deduce(@rehearsal, @statements) == @accident.incident
+  }
   // No witness says anything false.
   claim every said in @statements { testimony.is_true(said, @rehearsal, @accident) }
-  // Finding the beat of the bump takes two witnesses or more.
-  claim testimony.trail(@statements, :fall(@accident.incident.bumped.prop)) is some(steps)
-    and steps.size >= 2
-    and steps[0].witness != steps[1].witness
+  // On an ordinary night, finding the beat of the bump takes two witnesses or more.
+  claim if @night == :ordinary {
+    testimony.trail(@statements, :fall(@accident.incident.bumped.prop)) is some(steps)
+      and steps.size >= 2
+      and steps[0].witness != steps[1].witness
+  }
   // The evening and its testimony have all their parts.
   claim staging.is_staged(@rehearsal, @accident)
-  claim testimony.is_complete(@statements, @rehearsal, @accident)
+  claim if @night == :ordinary { testimony.is_complete(@statements, @rehearsal, @accident) }
+  claim if @night == :hard { hearsay.is_hearsay(@statements, @rehearsal, @accident) }
   // Each instrument leaves different gaps.
   claim @rehearsal.suspects.all_distinct(suspect => suspect.part)
   // The verdicts aren't close, and they hang on the tempo.
@@ -101,7 +109,9 @@ fn is_good_puzzle(evening: Evening, culprit: Suspect) -> Bool {
 }
 
 // Returns none if no evening passes within that many draws.
-fn deal(seed: u64, draws: Size) -> Mystery? {
+fn deal(seed: u64, draws: Size, night: Night = :ordinary) -> Mystery? {
+  claim if result is some(mystery) { mystery.night == night }
+
   var rng = random.new(seed)
   company = staging.draw_company(edit rng)
 
@@ -114,8 +124,12 @@ fn deal(seed: u64, draws: Size) -> Mystery? {
     if not is_good_puzzle(evening, rehearsal.suspects[culprit_at]) { continue }
     if not has_different_parts(rehearsal.suspects) { continue }
 
-    statements = testimony.draw_statements(edit rng, evening)
-    return Mystery { rehearsal, accident, statements, culprit_at }
+    var statements = testimony.draw_statements(edit rng, evening)
+    if night == :hard {
+      statements = hearsay.retimed(statements, rehearsal, accident)
+    }
+
+    return Mystery { night, rehearsal, accident, statements, culprit_at }
   }
 
   none
@@ -125,15 +139,18 @@ fn deal(seed: u64, draws: Size) -> Mystery? {
 // 2^64 seeds needs this many.
 const max_draws = 20_000
 
-// This is dealt when the program is built, so it can't fail in a game.
+// These are dealt when the program is built, so they can't fail in a game.
 const spare: Mystery = deal(1, max_draws) else panic("seed 1 deals a mystery")
+const hard_spare: Mystery = deal(1, max_draws, :hard) else panic("seed 1 deals a hard night")
 
-fn deal_or_spare(seed: u64, draws: Size) -> Mystery { deal(seed, draws) else spare }
+fn deal_or_spare(seed: u64, draws: Size, night: Night = :ordinary) -> Mystery {
+  deal(seed, draws, night) else if night == :hard { hard_spare } else { spare }
+}
 
-pub fn Mystery.new(seed: u64) -> Mystery {
+pub fn Mystery.new(seed: u64, night: Night = :ordinary) -> Mystery {
   // Every seed gives a mystery.
   claim terminates
   claim never panics
 
-  deal_or_spare(seed, max_draws)
+  deal_or_spare(seed, max_draws, night)
 }

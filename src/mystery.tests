@@ -59,6 +59,7 @@ test "each of the six is as likely as the others to be guilty, and to tell of th
 test "a seed that runs out of draws gets the spare mystery" {
   expect deal(3, 1) is none
   expect deal_or_spare(3, 1) == Mystery(1)
+  expect deal_or_spare(3, 1, :hard) == Mystery(1, :hard)
   expect Mystery(3) != Mystery(1)
 }
 

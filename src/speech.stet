@@ -83,15 +83,18 @@ pub fn landmark_name(landmark: Landmark) -> Text {
   }
 }
 
-// As in "The sandal landed two beats after the crash came."
+// As in "The sandal landed two beats after the crash came." An event that's its own landmark has no
+// time.
 pub fn timing(statement: Statement) -> Text {
+  event = page.capitalized(scenery.clause(statement.event))
+  if statement.landmark == :event(statement.event) { return "{event}." }
+
   relation = match statement.offset.sign() {
     1 => "{beats(statement.offset)} after"
     -1 => "{beats(-statement.offset)} before"
     else => "on the same beat as"
   }
 
-  event = page.capitalized(scenery.clause(statement.event))
   "{event} {relation} {landmark_name(statement.landmark)}."
 }
 
