@@ -1,7 +1,8 @@
 // What the troupe says when it's questioned. Every line here has to be true even of the culprit,
 // so nobody says that they stayed in their seat.
-import ./music { seconds }
+import ./music { Beat, Part, seconds }
 import ./page
+import ./placing { Placing }
 import ./rehearsal { Suspect }
 import ./scenery
 import ./testimony { Cause, Landmark, Statement }
@@ -72,13 +73,15 @@ pub fn beats(count: Int) -> Text {
   if count == 1 { "one beat" } else { "{number} beats" }
 }
 
+fn gong_name(number: Int) -> Text {
+  if number == 0 { "the opening" } else { "the {ordinal(number)} big gong" }
+}
+
 pub fn landmark_name(landmark: Landmark) -> Text {
   match landmark {
-    :gong(number) => "the {ordinal(number)} big gong"
-    :note(player, gongs, nth) => {
-      since = if gongs == 0 { "the opening" } else { "the {ordinal(gongs)} big gong" }
-      "the {player.instrument}'s {ordinal(nth)} note following {since}"
-    }
+    :gong(number) => gong_name(number)
+    :note(player, gongs, nth) =>
+      "the {player.instrument}'s {ordinal(nth)} note following {gong_name(gongs)}"
     :event(event) => scenery.clause(event)
   }
 }
@@ -96,6 +99,23 @@ pub fn timing(statement: Statement) -> Text {
   }
 
   "{event} {relation} {landmark_name(statement.landmark)}."
+}
+
+// A note on a gong's beat is called by that gong.
+fn own_note(part: Part, beat: Beat) -> Text {
+  gongs = beat / music.cycle_beats
+  if beat % music.cycle_beats == 0 { return gong_name(gongs) }
+
+  at = part.notes_after(gongs).find(beat) else panic("a rest begins on a note")
+  "my {ordinal(at + 1)} note following {gong_name(gongs)}"
+}
+
+// As in "The stool went over right on my first note following the second big gong."
+pub fn placed(said: Placing) -> Text {
+  event = page.capitalized(scenery.clause(said.event))
+  note = own_note(said.player.part, said.rest.from)
+  if said.rest.from == said.rest.to { return "{event} right on {note}." }
+  "{event} after {note}, and before my next note."
 }
 
 fn blame(cause: Cause) -> Text {

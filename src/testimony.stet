@@ -31,7 +31,7 @@ pub data Statement {
   offset: Offset,
 }
 
-spec fn happened_on(accident: Accident, event: Event, beat: Int) -> Bool {
+pub spec fn happened_on(accident: Accident, event: Event, beat: Int) -> Bool {
   any happening in accident.happenings { happening.event == event and happening.beat == beat }
 }
 
