@@ -75,10 +75,13 @@ pub const help: Str = """
     Whole questions work too, as in: Joko, what did you hear?
     """
 
+pub const closing_time: Str = "The caretaker is jingling his keys. There's no time for another."
+
 pub table puzzled(muddle: Muddle) -> Str {
   :not_understood   => "The troupe looks at you politely. Try: ask sri. Or type help."
   :everyone_at_once => "Eight people answer at once, in perfect rhythm. Ask one at a time."
   :bad_beat         => "Give one beat from 1 to 80. Five beats after the second gong is: compare 37"
   :bad_route        => "Name one snack, one piece of furniture, or both, as in: pace satay stool"
   :bad_accusation   => "Name just one player, and nothing else, as in: accuse sri"
+  :bad_timing       => "Name one suspect and one event, as in: ask sri when the crash came"
 }

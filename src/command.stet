@@ -1,6 +1,7 @@
 // Reads what the player types. It looks for words that it knows, so a whole question works as well
 // as a terse command.
 import ./music { Beat }
+import ./night { Night }
 import ./props { Prop, Snack }
 import ./troupe { Person }
 
@@ -20,7 +21,13 @@ pub type Topic =
   | unknown
 
 // The ways that a line can fail to be a command.
-pub type Muddle = not_understood | everyone_at_once | bad_beat | bad_route | bad_accusation
+pub type Muddle =
+  | not_understood
+  | everyone_at_once
+  | bad_beat
+  | bad_route
+  | bad_accusation
+  | bad_timing
 
 pub type Command =
   | blank
@@ -33,6 +40,7 @@ pub type Command =
   | give_up
   | quit
   | ask(who: Person?, about: Topic)
+  | ask_when(who: Person, things: List<Topic>)
   | look(Topic)
   | pace(who: List<Person>, snack: Snack?, prop: Prop?)
   | compare(who: List<Person>, at: Beat?)
@@ -201,6 +209,14 @@ fn parse_question(words: [Text]) -> Command {
   :ask(who, if words.all(word => is_greeting(word)) { :story } else { :unknown })
 }
 
+// There are only three timing questions, so the listener is never guessed, and no snack is taken
+// for the rice pot. Whether the things are one event depends on which of them threw the pot.
+fn parse_timing(words: [Text]) -> Command {
+  [who] = people_in(words) else return :muddled(:bad_timing)
+  sentence = words.join(" ").replace("sticky rice", "lemper").replace("rice ball", "klepon ")
+  :ask_when(who, sentence.words().filter_map(word => thing_named(word)))
+}
+
 fn parse_look(words: [Text]) -> Command {
   if topic_in(words) is some(topic) { return :look(topic) }
   if people_in(words).first() is some(person) { return :look(:person(person)) }
@@ -265,7 +281,9 @@ fn parse_accusation(words: [Text]) -> Command {
   :accuse(person)
 }
 
-pub fn parse(line: [u8]) -> Command {
+pub fn parse(line: [u8], night: Night = :ordinary) -> Command {
+  claim if result is :ask_when(_, _) { night == :hard }
+
   if line.trim() == "?" { return :help }
   if line.trim().is_empty() { return :blank }
 
@@ -284,6 +302,7 @@ pub fn parse(line: [u8]) -> Command {
     ["pace", ..] => parse_pace(words[1..])
     ["compare" | "parts" | "lay", ..] => parse_compare(words[1..])
     ["accuse", ..] => parse_accusation(words[1..])
+    _ if night == :hard and words.has("when") => parse_timing(listener_first(line))
     else => parse_question(listener_first(line))
   }
 }

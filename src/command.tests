@@ -219,3 +219,44 @@ test "a question to everybody is refused" {
     )
   ) == :muddled(:everyone_at_once)
 }
+
+test "on a hard night, any question with the word 'when' is a timing question" {
+  line = each(
+    "ask sri when the ladder fell",
+    "When did the ladder fall, Sri?",
+    "SRI, WHEN'S THE LADDER?",
+    "ask the kenong player when ladder",
+    "ask sri about when the ladder fell",
+    "After the second gong, when did the ladder fall, Bu Sri?",
+  )
+  expect parse(line, :hard) == :ask_when(:sri, [:prop(:ladder)])
+  expect parse(line) == :ask(:sri, :prop(:ladder))
+}
+
+test "a timing question has to name one player" {
+  line = each(
+    "when",
+    "When did the ladder fall?",
+    "ask sri and joko when the crash came",
+    "Sri, when did Joko hear the crash?",
+    "ask everybody when the crash came",
+  )
+  expect parse(line, :hard) == :muddled(:bad_timing)
+}
+
+test "a command with 'when' in it, or a question without, is read as on any night" {
+  line = each(
+    "accuse sri of being away when the ladder fell",
+    "look at the stool when you can",
+    "hint when",
+    "ask sri what time the ladder fell",
+    "Whenever you like, Sri",
+  )
+  expect parse(line, :hard) == parse(line)
+}
+
+test "a timing question doesn't take a snack for the rice pot" {
+  expect parse("ask sri when the sticky rice went", :hard) == :ask_when(:sri, [:snack(:lemper)])
+  expect parse("ask sri when the rice balls went", :hard) == :ask_when(:sri, [:snack(:klepon)])
+  expect parse("ask sri when the rice flew", :hard) == :ask_when(:sri, [:pot])
+}

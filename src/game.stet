@@ -8,11 +8,14 @@ import ./inquest { Inquest }
 import ./interview
 import ./music { Beat }
 import ./mystery { Mystery }
+import ./night { Night }
 import ./notebook { Notebook }
 import ./page
+import ./placing { Placing }
 import ./props { Prop, Snack }
 import ./rehearsal { Suspect, misses_no_note }
 import ./scenery
+import ./speech
 import ./troupe { Person }
 
 pub type Game {
@@ -28,9 +31,13 @@ pub type Game {
     (suspect.person == @inquest.culprit)
       == misses_no_note(suspect, @mystery.rehearsal.tempo, @mystery.accident.incident)
   }
+  // Every timing answer is true, the culprit's too.
+  claim every said in @notebook.placings {
+    placing.is_true(said, @mystery.rehearsal, @mystery.accident)
+  }
 
-pub fn Game.new(seed: u64) -> Game {
-  mystery = Mystery(seed)
+pub fn Game.new(seed: u64, night: Night = :ordinary) -> Game {
+  mystery = Mystery(seed, night)
   Game { seed, inquest: Inquest(mystery.culprit().person), mystery }
 }
 
@@ -46,6 +53,29 @@ fn Game.ask(edit self, who: Person?, topic: Topic) -> Text {
   answer = interview.answer(@mystery, speaker, topic)
   if answer.has_testified { @notebook.record(speaker) }
   answer.text
+}
+
+fn Game.ask_when(edit self, speaker: Person, things: [Topic]) -> Text {
+  hall = @mystery.rehearsal
+  [event] = interview.events_among(@mystery, things) else return briefing.puzzled(:bad_timing)
+  if scenery.absence(hall, :person(speaker)) is some(text) { return text }
+  if things.filter_map(thing => scenery.absence(hall, thing)).first() is some(text) { return text }
+
+  player = hall.suspect(speaker)
+  happening = @mystery.accident.happenings.first_where(happening => happening.event == event)
+  answer = match (player, happening) {
+    (none, _) => speech.lost_count(speaker)
+    (some(_), none) => speech.unmoved(speaker)
+    (some(suspect), some(known)) => {
+      said = Placing(suspect, event, known.beat)
+      if not @notebook.admit(said) { return briefing.closing_time }
+      left = speech.questions_left(@notebook.questions_left())
+      page.rows([speech.says(speaker, speech.placed(said)), left])
+    }
+  }
+
+  @speaker = speaker
+  answer
 }
 
 // Says why this person can't be treated as a suspect, if they can't.
@@ -153,6 +183,13 @@ fn Game.obey(edit self, typed: Command) -> Text {
   // Only asking for a hint counts as one.
   claim @notebook.has_had_hint == (old @notebook.has_had_hint or typed == :hint)
 
+  // Only a timing question can use one up, and no answer is ever struck out.
+  claim @notebook.placings == old @notebook.placings
+    or (typed is :ask_when(who, _)
+      and @notebook.placings.last() is some(said)
+      and said.player.person == who
+      and @notebook.placings == old @notebook.placings + [said])
+
   match typed {
     :blank => ""
     :help => page.blocks([briefing.help, briefing.counting()])
@@ -160,6 +197,7 @@ fn Game.obey(edit self, typed: Command) -> Text {
     :map => floor_plan.draw(@mystery.rehearsal)
     :tempo => interview.tempo_table(@mystery.rehearsal.tempo)
     :ask(who, topic) => @ask(who, topic)
+    :ask_when(who, things) => @ask_when(who, things)
     :look(topic) => interview.look(@mystery, topic)
     :pace(who, snack, prop) => @pace(who, snack, prop)
     :compare(who, at) => @compare(who, at)
@@ -176,11 +214,12 @@ pub fn Game.respond(edit self, line: [u8]) -> Text {
   require not @is_over()
 
   // The game is won by accusing the culprit, and in no other way.
-  claim (@inquest.outcome == :solved) == (command.parse(line) == :accuse(@mystery.culprit().person))
+  spec typed = command.parse(line, (old @mystery).night)
+  claim (@inquest.outcome == :solved) == (typed == :accuse(@mystery.culprit().person))
 
   // The mystery never changes under the detective, and a line that's muddled costs nothing.
   claim @mystery == old @mystery
-  claim if command.parse(line) is :muddled(_) { identical(self, old self) }
+  claim if typed is :muddled(_) { identical(self, old self) }
 
-  @obey(command.parse(line))
+  @obey(command.parse(line, @mystery.night))
 }

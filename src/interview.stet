@@ -23,9 +23,26 @@ fn testify(mystery: Mystery, speaker: Person) -> Answer {
 
 fn about_event(mystery: Mystery, speaker: Person, event: Event) -> Answer {
   statement = mystery.statements.first_where(statement => statement.event == event)
-    else return Answer { text: speech.says(speaker, "That, at least, stayed where it was put.") }
+    else return Answer { text: speech.unmoved(speaker) }
   if statement.witness == speaker { return testify(mystery, speaker) }
   Answer { text: speech.referral(speaker, statement.witness) }
+}
+
+// Lists each event once. The pot stands for its throw, which is the last fall of the chain.
+pub fn events_among(mystery: Mystery, things: [Topic]) -> List<Event> {
+  var events = List<Event>()
+  for thing in things {
+    match thing {
+      :prop(prop) => events.push_unique(:fall(prop))
+      :pot => events.push_unique(:fall(mystery.accident.thrower()))
+      :crash => events.push_unique(:crash)
+      :sandal => events.push_unique(:sandal)
+      :gecko => events.push_unique(:gecko)
+      else => {}
+    }
+  }
+
+  events
 }
 
 fn about_part(mystery: Mystery, speaker: Person) -> Text {

@@ -3,14 +3,17 @@ import ./finale
 import ./interview
 import ./mystery { Mystery }
 import ./page
+import ./placing { Placing, max_questions }
 import ./speech
 import ./troupe { Person }
 
 pub type Notebook {
   heard: List<Person> = [],
+  pub readonly placings: List<Placing> = [],  // the timing answers, in the order asked
   next_hint: Hint = :method,
   pub readonly has_had_hint: Bool = false,
 }
+  claim @placings.size <= 3
 
 type Hint = method | errand | beat
 
@@ -18,23 +21,41 @@ pub fn Notebook.new() -> Notebook { Notebook {} }
 
 pub fn Notebook.record(edit self, witness: Person) { @heard.push_unique(witness) }
 
+pub fn Notebook.questions_left(self) -> Int { max_questions - @placings.size }
+
+// Spends a question on an answer that's new, and returns false if there's none to spend.
+pub fn Notebook.admit(edit self, said: Placing) -> Bool {
+  spec is_repeat = (old @placings).has(said)
+  claim result == (is_repeat or old @placings.size < 3)
+  claim @placings == if result and not is_repeat { old @placings + [said] } else { old @placings }
+
+  if @placings.has(said) { return true }
+  if @questions_left() == 0 { return false }
+  @placings.push(said)
+  true
+}
+
 // They're listed in the troupe's order, since the statements' own order ends with the bump.
 fn Notebook.unheard(self, mystery: Mystery) -> List<Text> {
   people = Person.all.filter(person => mystery.rehearsal.is_present(person))
   people.filter(person => not @heard.has(person)).map(person => Text(person.called))
 }
 
+fn entry(witness: Person, words: Str) -> Text {
+  page.hanging("{witness.called}:".pad_end(8), words)
+}
+
 pub fn Notebook.show(self, mystery: Mystery) -> Text {
-  var lines = @heard.map(witness => {
-    facts = speech.facts(interview.statement_by(mystery, witness))
-    page.hanging("{witness.called}:".pad_end(8), facts)
-  })
+  var lines =
+    @heard.map(witness => entry(witness, speech.facts(interview.statement_by(mystery, witness))))
+  for said in @placings { lines.push(entry(said.player.person, speech.placed(said))) }
 
   unheard = @unheard(mystery)
   if not unheard.is_empty() {
     lines.push(page.paragraph("Still to hear: {page.listed(unheard)}."))
   }
 
+  if mystery.night == :hard { lines.push(speech.questions_left(@questions_left())) }
   page.rows(lines)
 }
 

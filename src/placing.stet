@@ -4,6 +4,8 @@ import ./rehearsal { Rehearsal, Suspect }
 import ./staging { Accident, Event }
 import ./testimony { happened_on }
 
+pub const max_questions = 3
+
 // The event came inside this rest, or right on a note if the rest begins and ends there.
 pub data Placing { player: Suspect, event: Event, rest: Rest }
 

@@ -68,10 +68,14 @@ const ordinals: List<Text> = ["first", "second", "third", "fourth", "fifth", "si
 
 pub fn ordinal(number: Int) -> Text { ordinals[number - 1] }
 
-pub fn beats(count: Int) -> Text {
+fn counted(count: Int, noun: Str) -> Text {
   number: Text = counts.get(count) else "{count}"
-  if count == 1 { "one beat" } else { "{number} beats" }
+  if count == 1 { "one {noun}" } else { "{number} {noun}s" }
 }
+
+pub fn beats(count: Int) -> Text { counted(count, "beat") }
+
+pub fn questions_left(count: Int) -> Text { page.capitalized("{counted(count, "question")} left.") }
 
 fn gong_name(number: Int) -> Text {
   if number == 0 { "the opening" } else { "the {ordinal(number)} big gong" }
@@ -162,6 +166,14 @@ pub fn on_colleague(speaker: Person, other: Person) -> Text {
 
 pub fn referral(speaker: Person, witness: Person) -> Text {
   says(speaker, "{witness.full_name()} is the one to ask about that.")
+}
+
+pub fn unmoved(speaker: Person) -> Text {
+  says(speaker, "That, at least, stayed where it was put.")
+}
+
+pub fn lost_count(speaker: Person) -> Text {
+  says(speaker, "I was busy on every beat, and they've all run together.")
 }
 
 pub fn shrug(speaker: Person) -> Text {
