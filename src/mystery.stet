@@ -2,6 +2,7 @@
 import random
 import ./hearsay
 import ./music
+import ./narrowing { Search }
 import ./night { Night }
 import ./rehearsal { Incident, Rehearsal, Suspect, has_to_spare, misses_no_note }
 import ./staging { Accident, Evening }
@@ -21,6 +22,12 @@ pub type Mystery {
   // On an ordinary night, the statements are enough to work out what happened.
   claim if @night == :ordinary {
     testimony.deduce(@rehearsal, @statements) == @accident.incident
+  }
+  // On a hard night, three timing questions are sure to settle the beat of the bump.
+  claim if @night == :hard {
+    Search.of(@rehearsal, @statements) is some(search)
+      and search.is_about(@rehearsal, @accident)
+      and search.needs_at_most(3)
   }
   // No witness says anything false.
   claim every said in @statements { testimony.is_true(said, @rehearsal, @accident) }
@@ -127,6 +134,8 @@ fn deal(seed: u64, draws: Size, night: Night = :ordinary) -> Mystery? {
     var statements = testimony.draw_statements(edit rng, evening)
     if night == :hard {
       statements = hearsay.retimed(statements, rehearsal, accident)
+      search = Search.of(rehearsal, statements) else panic("true stories fit some beat")
+      if not search.is_fair() { continue }
     }
 
     return Mystery { night, rehearsal, accident, statements, culprit_at }

@@ -80,3 +80,14 @@ test "the suling and the rebab don't play the very same notes" {
   hall = Mystery(each(40, 151)).rehearsal
   expect hall.suspect(:ratna)?.part != hall.suspect(:harjo)?.part
 }
+
+// Three questions can settle all of these, so none may be dealt another.
+test "a hard night has the seed's usual evening, culprit and witnesses" {
+  set_time_limit(120s)
+  for seed in 0..400 {
+    (usual, hard) = (Mystery(u64(seed)), Mystery(u64(seed), :hard))
+    expect hard.rehearsal == usual.rehearsal and hard.accident == usual.accident
+    expect hard.culprit() == usual.culprit()
+    expect hard.statements == hearsay.retimed(usual.statements, usual.rehearsal, usual.accident)
+  }
+}

@@ -1,0 +1,201 @@
+// Narrows down the beat of the bump with timing questions. It goes by the hall, the stories and the
+// answers, as a detective would, and is never shown the accident itself.
+import ./hearsay { is_hearsay }
+import ./music { Beat, Rest, last_beat }
+import ./placing { is_placed }
+import ./rehearsal { Rehearsal, Suspect }
+import ./staging { Accident, Event, is_pratfall }
+import ./testimony { Offset, Statement, happened_on, is_true }
+
+// The beats that the bump may have come on. An answer names one note or one rest, so those that are
+// left are always in a row.
+pub data Window { first: Beat, last: Beat } where first <= last
+
+pub fn Window.size(self) -> Int { @last - @first + 1 }
+
+pub spec fn Window.has(self, beat: Int) -> Bool { @first <= beat <= @last }
+
+fn Window.overlap(self, first: Int, last: Int) -> Window? {
+  from = max(@first, first)
+  to = min(@last, last)
+  if from <= to { Window { first: from, last: to } } else { none }
+}
+
+// By the stories, the event came `delay` beats after the bump, or before it if that's negative.
+pub data Question { player: Suspect, event: Event, delay: Offset }
+
+// Wherever in the window the bump came, the event was within the piece.
+spec fn Question.suits(self, window: Window) -> Bool {
+  0 <= window.first + @delay and window.last + @delay <= 80
+}
+
+// Keeps the beats on which a bump would have put the event in this rest.
+fn Window.given(self, question: Question, rest: Rest) -> Window? {
+  inset = if rest.from == rest.to { 0 } else { 1 }
+  @overlap(rest.from + inset - question.delay, rest.to - inset - question.delay)
+}
+
+// Returns what the question would leave if the bump had come on this beat.
+fn Window.supposing(self, question: Question, beat: Beat) -> Window {
+  proved require question.suits(self) and @has(beat)
+  claim never panics
+
+  // It leaves every beat that would get the same answer, and no other.
+  spec answer = question.player.part.rest_around(beat + question.delay)
+  claim every other in 0..=80 {
+    result.has(other)
+      == (@has(other) and is_placed(other + question.delay, question.player.part, answer))
+  }
+
+  claim @first <= result.first <= beat <= result.last <= @last
+
+  @given(question, question.player.part.rest_around(beat + question.delay))
+    else panic("a beat fits its own answer")
+}
+
+// Lists what each possible answer would leave.
+fn Window.outcomes(self, question: Question) -> List<Window> {
+  proved require question.suits(self)
+  claim never panics
+  claim every beat in @first..=@last { result.has(@supposing(question, beat)) }
+  claim every part in result {
+    any beat in @first..=@last { part == @supposing(question, beat) }
+  }
+
+  var parts = List<Window>()
+  for beat in @first..@last + 1 { parts.push_unique(@supposing(question, beat)) }
+  parts
+}
+
+// That many questions are sure to leave one beat: there's one to ask now, such that whatever the
+// answer is, one fewer will do for the beats that it leaves.
+spec fn can_settle(window: Window, questions: [Question], count: Int) -> Bool {
+  decreases max(count, 0)
+
+  window.first == window.last
+    or (count > 0 and any question in questions {
+      question.suits(window) and every beat in window.first..=window.last {
+        can_settle(window.supposing(question, beat), questions, count - 1)
+      }
+    })
+}
+
+// Whatever the answer to this question is, that many more will do.
+spec fn is_sure(question: Question, window: Window, questions: [Question], more: Int) -> Bool {
+  question.suits(window) and every beat in window.first..=window.last {
+    can_settle(window.supposing(question, beat), questions, more)
+  }
+}
+
+// Dealing is proved never to run out of stack, so each depth of the search has its own function.
+fn is_sure_alone(question: Question, window: Window) -> Bool {
+  proved require question.suits(window)
+  claim result
+    == every beat in window.first..=window.last { window.supposing(question, beat).size() == 1 }
+
+  window.outcomes(question).all(part => part.size() == 1)
+}
+
+fn settles_in_one(window: Window, questions: [Question]) -> Bool {
+  proved require every question in questions { question.suits(window) }
+  claim result == can_settle(window, questions, 1)
+
+  window.size() == 1 or questions.any(question => is_sure_alone(question, window))
+}
+
+fn is_sure_with_one(question: Question, window: Window, questions: [Question]) -> Bool {
+  proved require question.suits(window) and every other in questions { other.suits(window) }
+  claim result == is_sure(question, window, questions, 1)
+
+  window.outcomes(question).all(part => settles_in_one(part, questions))
+}
+
+fn settles_in_two(window: Window, questions: [Question]) -> Bool {
+  proved require every question in questions { question.suits(window) }
+  claim result == can_settle(window, questions, 2)
+
+  window.size() == 1 or questions.any(question => is_sure_with_one(question, window, questions))
+}
+
+fn is_sure_with_two(question: Question, window: Window, questions: [Question]) -> Bool {
+  proved require question.suits(window) and every other in questions { other.suits(window) }
+  claim result == is_sure(question, window, questions, 2)
+
+  window.outcomes(question).all(part => settles_in_two(part, questions))
+}
+
+// What could be asked, and the beats that still fit.
+pub type Search { questions: List<Question>, pub readonly window: Window }
+  claim every question in @questions { question.suits(@window) }
+
+// The questions are those that can be put to tonight's suspects, and the bump's beat still fits.
+spec fn is_about(
+  window: Window,
+  questions: [Question],
+  hall: Rehearsal,
+  accident: Accident,
+) -> Bool {
+  window.has(accident.incident.beat) and every question in questions {
+    hall.suspects.has(question.player)
+      and happened_on(accident, question.event, accident.incident.beat + question.delay)
+  }
+}
+
+pub spec fn Search.is_about(self, hall: Rehearsal, accident: Accident) -> Bool {
+  is_about(@window, @questions, hall, accident)
+}
+
+pub spec fn Search.needs_at_most(self, count: Int) -> Bool {
+  can_settle(@window, @questions, count)
+}
+
+spec fn are_stories_of(statements: [Statement], hall: Rehearsal, accident: Accident) -> Bool {
+  is_pratfall(accident)
+    and is_hearsay(statements, hall, accident)
+    and every said in statements { is_true(said, hall, accident) }
+}
+
+// Starts from every beat that keeps all of the stories' events within the piece.
+pub fn Search.of(hall: Rehearsal, statements: [Statement]) -> Search? {
+  claim never panics
+  claim every accident: Accident {
+    if are_stories_of(statements, hall, accident) {
+      result is some(search) and search.is_about(hall, accident)
+    }
+  }
+
+  var questions = List<Question>(), window = Window { first: 0, last: last_beat }
+  var delay: Offset = 0
+  for at, said in statements {
+    invariant every question in questions { question.suits(window) }
+    invariant every accident: Accident {
+      if are_stories_of(statements, hall, accident) {
+        is_about(window, questions, hall, accident)
+          and accident.happenings[max(at - 1, 0)].beat == accident.incident.beat + delay
+      }
+    }
+
+    // A story is timed from the first fall, or else from the story before it.
+    prove every accident: Accident {
+      if are_stories_of(statements, hall, accident) {
+        accident.happenings[at].beat - said.offset
+          == accident.happenings[
+            if said.landmark == :event(statements[0].event) { 0 } else { at - 1 }
+          ].beat
+      }
+    }
+
+    if said.landmark == :event(statements[0].event) { delay = 0 }
+    delay = try Offset.of(delay + said.offset)
+    window = try window.overlap(-delay, last_beat - delay)
+    questions.append(hall.suspects.map(player => Question { player, event: said.event, delay }))
+  }
+
+  Search { questions, window }
+}
+
+pub fn Search.is_fair(self) -> Bool {
+  claim result == @needs_at_most(3)
+
+  @window.size() == 1 or @questions.any(question => is_sure_with_two(question, @window, @questions))
+}
