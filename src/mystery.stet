@@ -77,6 +77,15 @@ spec fn tempo_decides(hall: Rehearsal, incident: Incident) -> Bool {
 
 pub fn Mystery.culprit(self) -> Suspect { @rehearsal.suspects[@culprit_at] }
 
+// Returns what a hard night's stories leave open, before any timing question.
+pub fn Mystery.search(self) -> Search {
+  require @night == :hard
+  claim never panics
+  claim result.is_about(@rehearsal, @accident) and result.needs_at_most(3)
+
+  Search.of(@rehearsal, @statements) else panic("true stories fit some beat")
+}
+
 pub const clear_margin = 3  // In tenths of a second. Nobody's fate hangs on less.
 
 // Returns the same incident at the same point of an earlier or later cycle.

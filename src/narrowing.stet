@@ -2,7 +2,7 @@
 // answers, as a detective would, and is never shown the accident itself.
 import ./hearsay { is_hearsay }
 import ./music { Beat, Rest, last_beat }
-import ./placing { is_placed }
+import ./placing { Placing, is_placed }
 import ./rehearsal { Rehearsal, Suspect }
 import ./staging { Accident, Event, is_pratfall }
 import ./testimony { Offset, Statement, happened_on, is_true }
@@ -65,6 +65,12 @@ fn Window.outcomes(self, question: Question) -> List<Window> {
   var parts = List<Window>()
   for beat in @first..@last + 1 { parts.push_unique(@supposing(question, beat)) }
   parts
+}
+
+fn Window.most_left_by(self, question: Question) -> Int {
+  proved require question.suits(self)
+
+  @outcomes(question).map(part => part.size()).max() else panic("a question has an answer")
 }
 
 // That many questions are sure to leave one beat: there's one to ask now, such that whatever the
@@ -198,4 +204,49 @@ pub fn Search.is_fair(self) -> Bool {
   claim result == @needs_at_most(3)
 
   @window.size() == 1 or @questions.any(question => is_sure_with_two(question, @window, @questions))
+}
+
+// Rules out the beats that don't fit an answer.
+pub fn Search.learn(edit self, said: Placing) {
+  claim every hall: Rehearsal {
+    every accident: Accident {
+      if is_pratfall(accident)
+          and (old self).is_about(hall, accident)
+          and placing.is_true(said, hall, accident) {
+        @is_about(hall, accident)
+      }
+    }
+  }
+
+  question = @questions.first_where(question => question.event == said.event)
+    else panic("every event is in a story")
+  @window = @window.given(question, said.rest) else panic("true answers fit some beat")
+}
+
+// Whatever the answer to this question is, that many more will do.
+pub spec fn Search.can_rely_on(self, question: Question, more: Int) -> Bool {
+  is_sure(question, @window, @questions, more)
+}
+
+fn Search.is_reliable(self, question: Question, more: Int) -> Bool {
+  require 0 <= more <= 2
+  proved require @questions.has(question)
+  claim result == @can_rely_on(question, more)
+
+  match more {
+    0 => is_sure_alone(question, @window)
+    1 => is_sure_with_one(question, @window, @questions)
+    else => is_sure_with_two(question, @window, @questions)
+  }
+}
+
+// Picks a question that's sure to lead to the beat, if any is. Otherwise, or between several, it
+// picks the one whose worst answer leaves the fewest beats.
+pub fn Search.suggest(self, questions_left: Int) -> Question {
+  require @window.size() > 1, 1 <= questions_left <= 3
+  claim @questions.has(result)
+  claim if @needs_at_most(questions_left) { @can_rely_on(result, questions_left - 1) }
+
+  ranked = @questions.sorted_by(question => @window.most_left_by(question))
+  ranked.first_where(question => @is_reliable(question, questions_left - 1)) else ranked[0]
 }

@@ -2,8 +2,10 @@
 import ./finale
 import ./interview
 import ./mystery { Mystery }
+import ./narrowing { Search }
 import ./page
 import ./placing { Placing, max_questions }
+import ./scenery
 import ./speech
 import ./troupe { Person }
 
@@ -59,6 +61,29 @@ pub fn Notebook.show(self, mystery: Mystery) -> Text {
   page.rows(lines)
 }
 
+// The last hint of a hard night. It goes by the stories and answers, and can't see the true beat.
+fn Notebook.timing_hint(self, take search: Search, errand: Str) -> Text {
+  for said in @placings { search.learn(said) }
+
+  window = search.window
+  if window.size() > 1 and @questions_left() > 0 {
+    question = search.suggest(@questions_left())
+    return "Your notes still allow more than one beat for the bump.\n"
+      + "Try: ask {question.player.person.name} when {scenery.clause(question.event)}"
+  }
+
+  advice = if window.size() == 1 {
+    "Only one player HAD what the errand NEEDS, both before and after. Try:"
+  } else {
+    "On the true beat, only one player HAD what the errand NEEDS. Try each, as in:"
+  }
+
+  page.blocks([
+    page.paragraph("For the bump, your notes leave {speech.beats_in(window)}."),
+    "{advice}\n  pace {errand}\n  compare {window.first}",
+  ])
+}
+
 // Each hint gives away more than the last, but none names the culprit.
 pub fn Notebook.hint(edit self, mystery: Mystery) -> Text {
   @has_had_hint = true
@@ -83,11 +108,18 @@ pub fn Notebook.hint(edit self, mystery: Mystery) -> Text {
     }
     :errand => {
       @next_hint = :beat
+      method = match mystery.night {
+        :ordinary => "follow the {prop} through your notes until you reach a gong or a note, and count from there."
+        :hard =>
+          "count from the {prop} to each other event in your notes. An answer about when any "
+            + "of them came is then a clue to the bump too."
+      }
+
       page.paragraph(
-        "The errand was to the {snack}, and home by way of the {prop}. To find its beat, follow "
-          + "the {prop} through your notes until you reach a gong or a note, and count from there."
+        "The errand was to the {snack}, and home by way of the {prop}. To find its beat, {method}"
       )
     }
+    :beat if mystery.night == :hard => @timing_hint(mystery.search(), "{snack} {prop}")
     :beat => page.blocks([
       finale.reckoning(mystery),
       "Only one player HAD what the errand NEEDS, both before and after. Try:\n"

@@ -1,6 +1,7 @@
 // What the troupe says when it's questioned. Every line here has to be true even of the culprit,
 // so nobody says that they stayed in their seat.
 import ./music { Beat, Part, seconds }
+import ./narrowing { Window }
 import ./page
 import ./placing { Placing }
 import ./rehearsal { Suspect }
@@ -74,6 +75,12 @@ fn counted(count: Int, noun: Str) -> Text {
 }
 
 pub fn beats(count: Int) -> Text { counted(count, "beat") }
+
+// As in "beats 41, 42 and 43".
+pub fn beats_in(window: Window) -> Text {
+  numbers = List.filled_by(window.size(), at => "{window.first + at}")
+  "{if numbers.size == 1 { "beat" } else { "beats" }} {page.listed(numbers)}"
+}
 
 pub fn questions_left(count: Int) -> Text { page.capitalized("{counted(count, "question")} left.") }
 
