@@ -4,9 +4,11 @@ import ./mystery { Mystery, clear_margin, is_saved_by_tempo }
 import ./page
 import ./rehearsal { Suspect }
 import ./retelling
+import ./scenery
 import ./speech
 import ./testimony
 import ./troupe { Person }
+import ./walkthrough { Walkthrough }
 
 table confession(person: Person) -> Str {
   :karto          => "Sixty years I have sat through that rest, wondering what it was for."
@@ -65,6 +67,28 @@ pub fn reckoning(mystery: Mystery) -> Text {
   page.rows(lines)
 }
 
+// Narrows a hard night's beats down to one.
+fn questioning(mystery: Mystery) -> Text {
+  Walkthrough { start, steps } = Walkthrough(mystery)
+  var lines: List<Text> = [
+    "  The stories allow a bump on any beat from {start.first} to {start.last}.",
+  ]
+  for step in steps {
+    name = step.question.player.person.called
+    event = scenery.clause(step.question.event)
+    lines.push(
+      page.hanging(
+        "  ",
+        "Ask {name} when {event}, {speech.relation(step.question.delay)} the bump.",
+      )
+    )
+    answer = "{speech.placed(step.said)} That leaves {speech.beats_in(step.left)}."
+    lines.push(page.hanging("  {"{name}:".pad_end(8)}", answer))
+  }
+
+  page.rows(lines)
+}
+
 fn alibi_row(mystery: Mystery, suspect: Suspect) -> Text {
   remark = if suspect == mystery.culprit() {
     " One gong later, the drum would have made it impossible."
@@ -91,7 +115,7 @@ pub fn solution(mystery: Mystery) -> Text {
       "It began with the {incident.bumped.prop.name}, and the {snack.trace} on that came from the "
         + "{snack.name}. As for when:"
     ),
-    reckoning(mystery),
+    if mystery.night == :hard { questioning(mystery) } else { reckoning(mystery) },
     page.rows((innocents + [culprit]).map(suspect => alibi_row(mystery, suspect))),
     page.paragraph(
       "{culprit.person.full_name()} is sentenced to wash forty plates, and everybody helps. The "

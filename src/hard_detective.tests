@@ -1,5 +1,7 @@
 // Plays hard nights by what's printed. The truth comes from the same seed's ordinary night.
-import ./dossier { Dossier, after, between, flat, investigate, reply, subject_of }
+import ./dossier {
+  Dossier, after, answer, between, flat, investigate, number, reply, subject_of, word,
+}
 import ./game { Game }
 import ./hard_dossier { Clue, delay_of, fitting, numbers_in, read_clue }
 
@@ -56,14 +58,48 @@ fn follow_hints(edit game: Game, heard: Dossier, edit clues: List<Clue>) -> List
   }
 }
 
+// The ending gives the answers that the hints led to, and the beats that are left after each.
+fn check_proof(proof_text: Str, heard: Dossier, clues: [Clue]) {
+  parts = flat(proof_text).split_text(" Ask ").list()
+  start = fitting(heard, [])
+  expect parts[0].ends_with("any beat from {start[0]} to {start[start.size - 1]}.")
+  expect parts.size - 1 == clues.size and clues.size <= 3
+
+  for at, step in parts[1..] {
+    Clue { player, sentence } = clues[at]
+    thing = word(sentence, 1)
+    expect step.starts_with("{player.name} when the {thing} ")
+    expect step.contains(" the bump. {player.name}: {sentence} That leaves beat")
+    expect numbers_in(between(step, "That leaves", ".")) == fitting(heard, clues[..at + 1])
+
+    relation = between(step, ", ", " the bump")
+    distance = if relation == "on the same beat as" { 0 } else { number(word(relation, 0)) }
+    expect delay_of(heard, thing) == if relation.ends_with("before") { -distance } else { distance }
+  }
+}
+
+fn blocks_of(ending: Str) -> List<Text> { ending.split_text("\n\n").map(block => Text(block)) }
+
 fn solve(seed: u64) {
   truth = usual_night(seed)
   var game = Game(seed, :hard), clues = List<Clue>()
   heard = investigate(edit game)
   expect follow_hints(edit game, heard, edit clues) == [truth.finding().beat]
+
+  // All but the proof of the beat is as on the ordinary night, whose ending has its own tests.
+  ending = answer(game, "give up")
+  var blocks = blocks_of(ending), usual = blocks_of(answer(Game(seed), "give up"))
+  at = blocks.find("HOW IT'S PROVED") else panic("the ending has a proof")
+  check_proof(blocks.remove(at + 2), heard, clues)
+  _ = usual.remove(at + 2)
+  expect blocks == usual
+  expect ending.lines().all(line => line.size < 80)
+  expect ending == answer(Game(seed, :hard), "give up")
 }
 
-test "following the hints from the start settles the beat" (seed: u64) { solve(seed) }
+test "following the hints from the start settles the beat, as the ending shows" (seed: u64) {
+  solve(seed)
+}
 
 test "and does so on each of the first 300 hard nights" {
   set_time_limit(120s)

@@ -6,7 +6,7 @@ import ./page
 import ./placing { Placing }
 import ./rehearsal { Suspect }
 import ./scenery
-import ./testimony { Cause, Landmark, Statement }
+import ./testimony { Cause, Landmark, Offset, Statement }
 import ./troupe { Person }
 
 table manner(person: Person) -> Str {
@@ -97,19 +97,21 @@ pub fn landmark_name(landmark: Landmark) -> Text {
   }
 }
 
+pub fn relation(offset: Offset) -> Text {
+  match offset.sign() {
+    1 => "{beats(offset)} after"
+    -1 => "{beats(-offset)} before"
+    else => "on the same beat as"
+  }
+}
+
 // As in "The sandal landed two beats after the crash came." An event that's its own landmark has no
 // time.
 pub fn timing(statement: Statement) -> Text {
   event = page.capitalized(scenery.clause(statement.event))
   if statement.landmark == :event(statement.event) { return "{event}." }
 
-  relation = match statement.offset.sign() {
-    1 => "{beats(statement.offset)} after"
-    -1 => "{beats(-statement.offset)} before"
-    else => "on the same beat as"
-  }
-
-  "{event} {relation} {landmark_name(statement.landmark)}."
+  "{event} {relation(statement.offset)} {landmark_name(statement.landmark)}."
 }
 
 // A note on a gong's beat is called by that gong.
