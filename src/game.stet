@@ -25,7 +25,7 @@ pub type Game {
   speaker: Person = troupe.puppeteer,  // who answers a question that names nobody
   notebook: Notebook = Notebook(),
 }
-  claim @inquest.culprit == @mystery.culprit().person
+  claim @inquest.culprit == @mystery.culprit().person and @inquest.night == @mystery.night
   // Whoever wins by being named is the one suspect who had time.
   claim every suspect in @mystery.rehearsal.suspects {
     (suspect.person == @inquest.culprit)
@@ -38,7 +38,7 @@ pub type Game {
 
 pub fn Game.new(seed: u64, night: Night = :ordinary) -> Game {
   mystery = Mystery(seed, night)
-  Game { seed, inquest: Inquest(mystery.culprit().person), mystery }
+  Game { seed, inquest: Inquest(mystery.night, mystery.culprit().person), mystery }
 }
 
 pub fn Game.is_over(self) -> Bool { @inquest.outcome != :open }
@@ -168,15 +168,17 @@ fn Game.obey(edit self, typed: Command) -> Text {
   // Only accusing one of tonight's suspects, giving up or quitting can cost a chance or the game.
   claim if not is_decisive(typed, @mystery) { @inquest == old @inquest }
 
-  // An accusation loses just when it names a second innocent suspect.
+  // An accusation loses just when it names a second innocent suspect, or on a hard night the first.
   claim if typed is :accuse(person) {
     (@is_over() and @inquest.outcome != :solved)
-      == (is_innocent(person, @mystery) and old @inquest.cleared is some(first) and first != person)
+      == (is_innocent(person, @mystery)
+        and (@mystery.night == :hard or (old @inquest.cleared is some(first) and first != person)))
   }
 
-  // A first mistake is remembered, and is never struck off.
+  // On an ordinary night a first mistake is remembered, and is never struck off.
   claim @inquest.cleared == match (old @inquest.cleared, typed) {
-    (none, :accuse(person)) if is_innocent(person, @mystery) => some(person)
+    (none, :accuse(person)) if @mystery.night == :ordinary and is_innocent(person, @mystery) =>
+      some(person)
     else => old @inquest.cleared
   }
 

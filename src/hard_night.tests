@@ -201,3 +201,21 @@ test "whoever answers a timing question has spoken last, and a fourth changes no
   expect game.respond("ask ratna when the crash came").starts_with("The caretaker")
   expect game == after_questions(3)
 }
+
+test "the first accusation of a suspect ends a hard night" (seed: u64) {
+  for name in [
+    "Karto", "Sri", "Joko", "Ratna", "Harjo", "Endang", "Dimas", "Wulan", "Tari", "Darmo",
+  ] {
+    var game = Game(seed, :hard)
+    ending = flat(game.respond("accuse {name}"))
+    usual = reply(Game(seed), "accuse {name}")
+    if usual.ends_with("You may accuse once more.") {
+      rebuttal = usual.trim_suffix("You may accuse once more.")
+      expect game.is_over() and ending == rebuttal + reply(Game(seed, :hard), "give up")
+    } else if usual.starts_with("You name") {
+      expect game.is_over() and ending.ends_with("You didn't miss a note either.")
+    } else {
+      expect not game.is_over() and ending == usual
+    }
+  }
+}

@@ -1,4 +1,5 @@
 // Decides how the game ends.
+import ./night { Night }
 import ./troupe { Person }
 
 pub type Outcome = open | solved | confessed | abandoned
@@ -7,14 +8,17 @@ pub type Outcome = open | solved | confessed | abandoned
 pub type Ruling = guilty | cleared | cleared_already | last_mistake
 
 pub type Inquest {
+  pub readonly night: Night,
   pub readonly culprit: Person,
-  pub readonly cleared: Person? = none,  // the one mistake that's forgiven
+  pub readonly cleared: Person? = none,  // the one mistake that an ordinary night forgives
   pub readonly outcome: Outcome = :open,
 }
   // The culprit is never cleared.
   claim @cleared != @culprit
+  // A hard night forgives nothing.
+  claim if @night == :hard { @cleared is none }
 
-pub fn Inquest.new(culprit: Person) -> Inquest { Inquest { culprit } }
+pub fn Inquest.new(night: Night, culprit: Person) -> Inquest { Inquest { night, culprit } }
 
 pub fn Inquest.accuse(edit self, person: Person) -> Ruling {
   require @outcome == :open
@@ -22,11 +26,12 @@ pub fn Inquest.accuse(edit self, person: Person) -> Ruling {
   // Naming the culprit wins, and nothing else does.
   claim (@outcome == :solved) == (person == @culprit)
   claim (result == :guilty) == (person == @culprit)
-  claim @culprit == old @culprit
+  claim @culprit == old @culprit and @night == old @night
 
-  // The game is lost only by naming a second innocent player.
+  // The game is lost only by naming a second innocent player, or on a hard night the first.
   claim (@outcome == :confessed)
-    == (person != @culprit and old @cleared is some(first) and first != person)
+    == (person != @culprit
+      and (@night == :hard or (old @cleared is some(first) and first != person)))
   claim if result == :cleared { @cleared == person }
 
   if person == @culprit {
@@ -35,7 +40,7 @@ pub fn Inquest.accuse(edit self, person: Person) -> Ruling {
   }
 
   if @cleared == person { return :cleared_already }
-  if @cleared is none {
+  if @night == :ordinary and @cleared is none {
     @cleared = person
     return :cleared
   }
