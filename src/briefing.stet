@@ -1,6 +1,7 @@
 // What the game says in its own voice.
 import ./command { Muddle }
 import ./music
+import ./night { Night }
 import ./page
 import ./rehearsal { Rehearsal }
 import ./troupe { Person }
@@ -28,18 +29,27 @@ pub fn cast(hall: Rehearsal) -> Text {
   page.rows(["The suspects:"] + suspects + ["Above suspicion:"] + witnesses)
 }
 
-pub fn counting() -> Text {
-  page.paragraph(
+fn counting(night: Night) -> Text {
+  var texts: List<Text> = [
     "The battle music is {music.last_beat} beats long. The big gong falls on beats 16, 32, 48, 64 "
       + "and 80, and each player repeats the same part from gong to gong. But the drummer kept "
       + "speeding up, so the same rest was shorter every time it came round. Everybody also "
-      + "plays on beats 0 and 80, to open and close the piece. Beat 0 isn't counted as a gong."
-  )
+      + "plays on beats 0 and 80, to open and close the piece. Beat 0 isn't counted as a gong.",
+  ]
+  if night == :hard {
+    texts.push(
+      "Tonight nobody was counting from the gong, but each suspect remembers where every noise fell "
+        + "among their own notes. There's time for three questions about that, such as: ask sri "
+        + "when the crash came. You may accuse only once."
+    )
+  }
+
+  page.paragraphs(texts)
 }
 
-pub fn opening(seed: u64, hall: Rehearsal) -> Text {
+pub fn opening(seed: u64, night: Night, hall: Rehearsal) -> Text {
   page.blocks([
-    "NOBODY MISSED A NOTE\nRehearsal no. {seed}",
+    "NOBODY MISSED A NOTE\nRehearsal no. {seed}{if night == :hard { ", a hard night" } else { "" }}",
     page.paragraphs([
       "Thursday night in the neighborhood hall. The Sekar Wangi troupe has never played the great "
         + "battle better. On the screen, Gatotkaca rises through the clouds to strike the ogre "
@@ -50,12 +60,14 @@ pub fn opening(seed: u64, hall: Rehearsal) -> Text {
         + "missed a note. I am furious, and extremely proud. Find out who had the time.\"",
     ]),
     cast(hall),
-    counting(),
+    counting(night),
     "Try: ask sri. Or type help.",
   ])
 }
 
-pub const help: Str = """
+fn commands(night: Night) -> Text {
+  mistakes = if night == :hard { "a mistake ends the game" } else { "one mistake is forgiven" }
+  """
     Find what fell first, on which beat, and which snack was taken. Only one
     player could have got there and back between two of their own notes.
     Everybody tells the truth.
@@ -69,11 +81,24 @@ pub const help: Str = """
       pace sri satay stool    walk it with one player, leg by leg
       compare                 lay the parts side by side
       compare 37              see how long each was free before and after beat 37
-      accuse sri              name the culprit (one mistake is forgiven)
+      accuse sri              name the culprit ({mistakes})
       who, notes, hint, help, give up, quit
 
     Whole questions work too, as in: Joko, what did you hear?
     """
+}
+
+const timing_rules: Str =
+  "Any question with the word \"when\" is a timing question. It has to name one suspect and one "
+    + "event: a piece of furniture, the crash, the sandal, the gecko, or the pot, which means its "
+    + "throw. Only a new answer about the time uses up one of your three. Asking the same player "
+    + "about the same event again is free, and so are the stories, so hear those first."
+
+pub fn help(night: Night) -> Text {
+  var parts: List<Text> = [commands(night), counting(night)]
+  if night == :hard { parts.push(page.paragraph(timing_rules)) }
+  page.blocks(parts)
+}
 
 pub const closing_time: Str = "The caretaker is jingling his keys. There's no time for another."
 

@@ -43,7 +43,7 @@ pub fn Game.new(seed: u64, night: Night = :ordinary) -> Game {
 
 pub fn Game.is_over(self) -> Bool { @inquest.outcome != :open }
 
-pub fn Game.opening(self) -> Text { briefing.opening(@seed, @mystery.rehearsal) }
+pub fn Game.opening(self) -> Text { briefing.opening(@seed, @mystery.night, @mystery.rehearsal) }
 
 fn Game.ask(edit self, who: Person?, topic: Topic) -> Text {
   speaker = who else @speaker
@@ -146,7 +146,8 @@ fn Game.give_up(edit self) -> Text {
 
 fn Game.quit(edit self) -> Text {
   @inquest.abandon()
-  "The rice pot keeps its secret. To come back to it, run with --seed {@seed}"
+  flag = if @mystery.night == :hard { " --hard" } else { "" }
+  "The rice pot keeps its secret. To come back to it, run with --seed {@seed}{flag}"
 }
 
 spec fn is_suspect(person: Person, mystery: Mystery) -> Bool {
@@ -194,7 +195,7 @@ fn Game.obey(edit self, typed: Command) -> Text {
 
   match typed {
     :blank => ""
-    :help => page.blocks([briefing.help, briefing.counting()])
+    :help => briefing.help(@mystery.night)
     :cast => briefing.cast(@mystery.rehearsal)
     :map => floor_plan.draw(@mystery.rehearsal)
     :tempo => interview.tempo_table(@mystery.rehearsal.tempo)

@@ -123,7 +123,7 @@ test "hints lead to the errand and its beat, and spoil a flawless finish" (seed:
 const vocabulary: List<Text> = [
   "ask", "about", "look", "pace", "compare", "accuse", "hint", "notes", "help", "who", "map",
   "tempo", "part", "snacks", "pot", "crash", "sandal", "gecko", "guilty", "everyone", "1", "37",
-  "80", "é",
+  "80", "é", "when",
 ]
 
 fn every_word() -> List<Text> {
@@ -135,7 +135,7 @@ fn every_word() -> List<Text> {
 
 test "any two words get an answer that fits the terminal" (seed: u64) {
   set_time_limit(120s)
-  start = Game(seed)
+  start = Game(seed, each(Night.all))
   expect start.opening().lines().all(line => line.size < 80)
   for first in every_word() {
     for second in every_word() {

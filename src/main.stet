@@ -2,6 +2,7 @@ import cli
 import io
 import system
 import ./game { Game }
+import ./night { Night }
 
 const program_name = "nobody-missed-a-note"
 const fresh_seeds = 99_999  // A seed that's drawn is short enough to pass on to a friend.
@@ -9,6 +10,11 @@ const fresh_seeds = 99_999  // A seed that's drawn is short enough to pass on to
 // A backstage mystery, in which the witnesses tell time only by the music.
 data Options {
   seed: u64?,  // play this mystery, and not a random one
+  // play a hard night, when nobody was counting from the gong. You get
+  // one accusation, and three timing questions such as: ask sri when
+  // the crash came. The word "when" is read as a keyword, so any
+  // question that has it is a timing question
+  hard: Bool,
 }
 
 Options is cli.Cli { seed as "--seed N" }
@@ -17,8 +23,8 @@ fn say(text: Str) {
   if not text.is_empty() { Console.print("{text}\n") }
 }
 
-fn play(seed: u64) {
-  var game = Game(seed)
+fn play(seed: u64, night: Night) {
+  var game = Game(seed, night)
   is_typed = Terminal.is_terminal(:input) and Terminal.is_terminal(:output)
   say(game.opening())
   while not game.is_over() {
@@ -32,6 +38,7 @@ fn play(seed: u64) {
 fn main() -> u8 {
   options = cli.read<Options>(program_name) catch e { return cli.report(e) }
   seed = options.seed else u64(1 + Random.below(fresh_seeds))
-  play(seed) catch e { return io.report(1, "{program_name}: {e}") }
+  night: Night = if options.hard { :hard } else { :ordinary }
+  play(seed, night) catch e { return io.report(1, "{program_name}: {e}") }
   0
 }

@@ -66,3 +66,29 @@ test "a seed has to be a whole number that isn't negative" with scenarios {
     expect run_command("--help").stdout.contains("--seed")
   })
 }
+
+test "a hard night says so in the opening, and in how to come back" with scenarios {
+  ending = """
+    Tonight nobody was counting from the gong, but each suspect remembers where
+    every noise fell among their own notes. There's time for three questions
+    about that, such as: ask sri when the crash came. You may accuse only once.
+
+    Try: ask sri. Or type help.
+
+    The rice pot keeps its secret. To come back to it, run with --seed 157 --hard
+    """
+
+  with_game(() => {
+    usual = run_command("--seed 157").stdout.cut_text("Try: ").0
+    run = run_command(each("--seed 157 --hard", "--hard --seed 157"), input: each("", "quit\n"))
+    expect run.exit_code == 0 and run.stderr == ""
+    expect run.stdout == "{usual.replace("no. 157", "no. 157, a hard night")}{ending}\n\n"
+  })
+}
+
+test "the usage text tells of hard nights, and that 'when' is a keyword" with scenarios {
+  with_game(() => {
+    usage = run_command("--help").stdout
+    expect ["--hard", "\"when\"", "keyword"].all(words => usage.contains(words))
+  })
+}
