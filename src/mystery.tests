@@ -1,3 +1,8 @@
+import ./command { Topic }
+import ./interview
+import ./notebook { Notebook }
+import ./props { Prop, Snack }
+import ./staging { Happening }
 import ./troupe { Person }
 
 // Acts the errand out against a plain list of when each note sounds. It uses none of the game's own
@@ -90,4 +95,57 @@ test "a hard night has the seed's usual evening, culprit and witnesses" {
     expect hard.culprit() == usual.culprit()
     expect hard.statements == hearsay.retimed(usual.statements, usual.rehearsal, usual.accident)
   }
+}
+
+// The same night, had the whole accident come that many beats later. It's no longer a fair puzzle.
+fn delayed(mystery: Mystery, beats: Int) -> Mystery {
+  Accident { incident, chain, happenings } = mystery.accident
+  accident = Accident {
+    incident: Incident { ..incident, beat: incident.beat + beats },
+    chain,
+    happenings: happenings.map(happening => Happening {
+      ..happening,
+      beat: happening.beat + beats,
+    }),
+  }
+
+  statements = hearsay.retimed(mystery.statements, mystery.rehearsal, accident)
+  Mystery { ..mystery, accident, statements }
+}
+
+// Everything short of a timing question that's answered from the mystery, and not just the hall.
+fn all_that_is_free(mystery: Mystery) -> List<Text> {
+  plain: List<Topic> = [
+    :story,
+    :part,
+    :tempo,
+    :guilt,
+    :food,
+    :pot,
+    :crash,
+    :sandal,
+    :gecko,
+    :unknown,
+  ]
+  topics = plain
+    + Prop.all.map(prop => Topic.prop(prop))
+    + Snack.all.map(snack => Topic.snack(snack))
+    + Person.all.map(person => Topic.person(person))
+
+  var told = topics.map(topic => interview.look(mystery, topic)), notes = Notebook()
+  for person in Person.all.filter(person => mystery.rehearsal.is_present(person)) {
+    told.append(topics.map(topic => interview.answer(mystery, person, topic).text))
+    told.push(notes.hint(mystery))
+    notes.record(person)
+  }
+
+  for _ in 0..4 { told.push(notes.hint(mystery)) }
+  told + [notes.show(mystery)]
+}
+
+test "without a timing question, a hard night reads the same whenever the accident came" (
+  seed: u64,
+) {
+  mystery = Mystery(seed, :hard)
+  expect all_that_is_free(delayed(mystery, each(-7, 1, 8))) == all_that_is_free(mystery)
 }
