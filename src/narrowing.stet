@@ -4,7 +4,7 @@ import ./hearsay { is_hearsay }
 import ./music { Beat, Rest, last_beat }
 import ./placing { Placing, is_placed }
 import ./rehearsal { Rehearsal, Suspect }
-import ./staging { Accident, Event, is_pratfall }
+import ./staging { Accident, Event, Happening, is_pratfall }
 import ./testimony { Offset, Statement, happened_on, is_true }
 
 // The beats that the bump may have come on. An answer names one note or one rest, so those that are
@@ -67,10 +67,16 @@ fn Window.outcomes(self, question: Question) -> List<Window> {
   parts
 }
 
-fn Window.most_left_by(self, question: Question) -> Int {
-  proved require question.suits(self)
+// Returns the first of the questions whose worst answer leaves the fewest beats.
+fn Window.sharpest(self, questions: [Question]) -> Question {
+  proved require every question in questions { question.suits(self) }
+  claim questions.has(result)
 
-  @outcomes(question).map(part => part.size()).max() else panic("a question has an answer")
+  most_left = questions.map(question => {
+    @outcomes(question).map(part => part.size()).max() else panic("a question has an answer")
+  })
+
+  questions[most_left.find_min_by(count => count) else panic("there's something to ask")]
 }
 
 // That many questions are sure to leave one beat: there's one to ask now, such that whatever the
@@ -161,9 +167,26 @@ spec fn are_stories_of(statements: [Statement], hall: Rehearsal, accident: Accid
     and every said in statements { is_true(said, hall, accident) }
 }
 
+// The events would all be within the piece, even if they had come that many beats later.
+spec fn is_within_piece(happenings: [Happening], shift: Int) -> Bool {
+  every happening in happenings { 0 <= happening.beat + shift <= 80 }
+}
+
 // Starts from every beat that keeps all of the stories' events within the piece.
 pub fn Search.of(hall: Rehearsal, statements: [Statement]) -> Search? {
   claim never panics
+
+  // No beat is ruled out by something that the detective hasn't been told.
+  claim every accident: Accident {
+    if are_stories_of(statements, hall, accident) and result is some(search) {
+      every bump in 0..=80 {
+        if is_within_piece(accident.happenings, bump - accident.incident.beat) {
+          search.window.has(bump)
+        }
+      }
+    }
+  }
+
   claim every accident: Accident {
     if are_stories_of(statements, hall, accident) {
       result is some(search) and search.is_about(hall, accident)
@@ -178,6 +201,15 @@ pub fn Search.of(hall: Rehearsal, statements: [Statement]) -> Search? {
       if are_stories_of(statements, hall, accident) {
         is_about(window, questions, hall, accident)
           and accident.happenings[max(at - 1, 0)].beat == accident.incident.beat + delay
+      }
+    }
+
+    invariant every accident: Accident {
+      every bump in 0..=80 {
+        if are_stories_of(statements, hall, accident)
+            and is_within_piece(accident.happenings, bump - accident.incident.beat) {
+          window.has(bump)
+        }
       }
     }
 
@@ -206,8 +238,29 @@ pub fn Search.is_fair(self) -> Bool {
   @window.size() == 1 or @questions.any(question => is_sure_with_two(question, @window, @questions))
 }
 
+// This is the answer that the question gets if the bump came on this beat.
+pub spec fn is_answer(said: Placing, asked: Question, bump: Int) -> Bool {
+  said.event == asked.event and is_placed(bump + asked.delay, asked.player.part, said.rest)
+}
+
 // Rules out the beats that don't fit an answer.
 pub fn Search.learn(edit self, said: Placing) {
+  // An answer to a question that could be relied on leaves one question fewer to ask.
+  claim every accident: Accident {
+    every hall: Rehearsal {
+      every asked: Question {
+        every more: Int {
+          if is_pratfall(accident)
+              and (old self).is_about(hall, accident)
+              and (old self).can_rely_on(asked, more)
+              and is_answer(said, asked, accident.incident.beat) {
+            @needs_at_most(more)
+          }
+        }
+      }
+    }
+  }
+
   claim every hall: Rehearsal {
     every accident: Accident {
       if is_pratfall(accident)
@@ -220,12 +273,27 @@ pub fn Search.learn(edit self, said: Placing) {
 
   question = @questions.first_where(question => question.event == said.event)
     else panic("every event is in a story")
-  @window = @window.given(question, said.rest) else panic("true answers fit some beat")
+  left = @window.given(question, said.rest) else panic("true answers fit some beat")
+  prove every accident: Accident {
+    every hall: Rehearsal {
+      every asked in @questions {
+        if is_pratfall(accident)
+            and @is_about(hall, accident)
+            and is_answer(said, asked, accident.incident.beat) {
+          asked.delay == question.delay
+            and said.rest == asked.player.part.rest_around(accident.incident.beat + asked.delay)
+            and left == @window.supposing(asked, accident.incident.beat)
+        }
+      }
+    }
+  }
+
+  @window = left
 }
 
 // Whatever the answer to this question is, that many more will do.
 pub spec fn Search.can_rely_on(self, question: Question, more: Int) -> Bool {
-  is_sure(question, @window, @questions, more)
+  @questions.has(question) and is_sure(question, @window, @questions, more)
 }
 
 fn Search.is_reliable(self, question: Question, more: Int) -> Bool {
@@ -247,6 +315,14 @@ pub fn Search.suggest(self, questions_left: Int) -> Question {
   claim @questions.has(result)
   claim if @needs_at_most(questions_left) { @can_rely_on(result, questions_left - 1) }
 
-  ranked = @questions.sorted_by(question => @window.most_left_by(question))
-  ranked.first_where(question => @is_reliable(question, questions_left - 1)) else ranked[0]
+  reliable = @questions.filter(question => @is_reliable(question, questions_left - 1))
+  prove every question in reliable {
+    @questions.has(question) and @can_rely_on(question, questions_left - 1)
+  }
+
+  prove every question in @questions {
+    if @can_rely_on(question, questions_left - 1) { reliable.has(question) }
+  }
+
+  if reliable.is_empty() { @window.sharpest(@questions) } else { @window.sharpest(reliable) }
 }

@@ -22,8 +22,16 @@ pub fn Walkthrough.new(mystery: Mystery) -> Walkthrough {
 
   var search = mystery.search(), steps = List<Step>()
   start = search.window
-  while search.window.size() > 1 {
-    question = search.suggest(max_questions - steps.size)
+  for asked in 0..max_questions {
+    invariant steps.size == asked and search.needs_at_most(3 - asked)
+    invariant search.is_about(mystery.rehearsal, mystery.accident)
+    invariant (steps.last()?.left else start) == search.window
+    invariant every step in steps {
+      placing.is_true(step.said, mystery.rehearsal, mystery.accident)
+    }
+
+    if search.window.size() == 1 { break }
+    question = search.suggest(max_questions - asked)
     said = Placing(question.player, question.event, mystery.accident.beat_of(question.event))
     search.learn(said)
     steps.push(Step { question, said, left: search.window })
