@@ -68,7 +68,8 @@
   time itself.
 - Any question with the word "when" is a timing question. It's refused unless it names one player
   and one event. The pot and the furniture that threw it are one event. A snack is no event, even
-  "sticky rice" or "rice balls". A command with "when" in it, such as an accusation, stays a command.
+  "sticky rice" or "rice balls". A command with "when" in it, such as an accusation, stays a
+  command.
 - A suspect places the event on one of their own notes, or between that note and their next. A note
   on a gong's beat is called by the gong, and beat 0 is "the opening". It isn't their story.
 - There are three timing questions. Asking the same player about the same event again is free, even
@@ -78,5 +79,6 @@
 - `notes` lists the stories, each timing answer once in the order asked, who is still to be heard,
   and how many questions are left.
 - Hints use only what's been heard. The last one suggests a timing question, which is sure to lead
-  to the beat if any is. Once one beat is left, or no question is, it lists the beats that still fit.
+  to the beat if any is. Once one beat is left, or no question is, it lists the beats that still
+  fit.
 - The ending proves the beat by the questions that the hints would have suggested from the start.

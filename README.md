@@ -10,6 +10,7 @@ seed is a new evening, with other players, parts, seats, snacks, accidents and t
     stet build
     tmp/main             # a random mystery
     tmp/main --seed 3    # the same one every time
+    tmp/main --hard      # a hard night, when nobody was counting
 
 Work out what fell first, on which beat, and which snack was taken. Then find the one player who
 had the time that the errand needs, both before the bump and after it.
@@ -21,7 +22,7 @@ had the time that the errand needs, both before the bump and after it.
 | `look snacks`, `look stool`, `map`, `tempo` | examine and measure |
 | `pace satay stool`, `pace sri satay stool` | time an errand, for everybody or leg by leg |
 | `compare`, `compare 37` | lay the parts side by side, for a cycle or around a beat |
-| `accuse sri` | name the culprit. One mistake is forgiven |
+| `accuse sri` | name the culprit. One mistake is forgiven, except on a hard night |
 | `who`, `notes`, `hint`, `help`, `give up`, `quit` | |
 
 Here's a short way through seed 3, which spoils it:
@@ -31,20 +32,51 @@ Here's a short way through seed 3, which spoils it:
 
 The troupe and its sixteen-beat arrangement are invented. The instruments are Javanese, and real.
 
+## Hard nights
+With `--hard` it's the seed's usual evening, but the stories only time one event from another. To
+tie them to the music, you have three timing questions, and then one accusation.
+
+    > ask sri when the ladder fell
+    Bu Sri: "The ladder came down after my first note following the second big
+    gong, and before my next note."
+    Two questions left.
+
+Name one suspect and one event: a piece of furniture, the crash, the sandal, the gecko, or the pot,
+which means its throw. Any suspect can place any event among their own notes, so hear the stories
+and `compare` the parts before you choose. Three good questions always settle the beat, and poor
+ones may leave you guessing. A repeat is free, and so is a question that gets no timing answer.
+
+**"When" is read as a keyword.** Any question with that word is a timing question, so "Sri, were you
+scared when the ladder fell?" uses one up. A question without it never is, so "what time did the
+ladder fall, Sri?" only gets her story, or the name of the witness. "When did the pot land, Sri?" is
+answered about the throw: for the landing, ask about the crash.
+
 ## What's proved
 These proofs are about the mystery as the game holds it, and about commands once they've been read.
 They stop short of the words that are printed or typed, which are only tested.
 
-For every seed:
+For every seed, on either kind of night:
 - Dealing finishes without a crash, and gives a mystery. If 20,000 evenings in a row fail the checks
   below, it gives a spare one that passed them when the program was built.
-- Every witness's statement is true: its event came on the beat that it gives, and was bumped or
+- Every witness's statement is true: its event came at the time that it gives, and was bumped or
   knocked over as it says. Each of the eight events has its own witness, who was in the hall.
-- A solver that sees only the hall and the statements arrives at the true snack, furniture and beat.
-  The trail to that beat goes through two witnesses or more.
+- On an ordinary night, a solver that sees only the hall and the statements arrives at the true
+  snack, furniture and beat. The trail to that beat goes through two witnesses or more.
 - The suspects are the gong, kenong and kempul players, and three different melody players.
 - In the timetable behind the retelling, the culprit is away for none of their notes, and stays at
   the dish long enough to take the snack. That they walk at their own speed there is only tested.
+
+Of a hard night:
+- No statement is tied to the music. Each is timed from the event that caused it, the sandal from
+  the crash, and the gecko from the first fall.
+- A game's notes never hold more than three timing answers, and each is true, whoever gave it. Only
+  a timing question adds one, and none is struck out. That it's about the event that you named is
+  only tested.
+- The search behind the hints sees only the hall, the stories and the answers. It starts from every
+  beat that keeps the events within the piece, and never rules out the true one. If some question is
+  sure to lead to a single beat with the questions that are left, it suggests such a one.
+- The ending follows those suggestions, and its three true answers or fewer leave only the true
+  beat.
 
 Of time and distance:
 - The rule that picks the culprit gives a player time exactly when none of their notes falls at the
@@ -56,7 +88,8 @@ Of time and distance:
 
 Of a game:
 - Accusing the one suspect who had time wins, and nothing else does. An accusation loses the game
-  just when it names a second innocent suspect, and a first mistake is never forgotten.
+  just when it names a second innocent suspect, or on a hard night the first. On an ordinary night a
+  first mistake is never forgotten.
 - Only accusing one of tonight's suspects, giving up or quitting can cost a chance or end the game.
   Only `hint` counts as a hint.
 - The mystery never changes during a game, and a line that's refused as unclear changes nothing.
@@ -69,6 +102,9 @@ these rules, so a check that's loosened or skipped fails the proof.
 - Nobody makes or misses the errand by less than 0.3 s, and at most one suspect plays on the bump.
 - The culprit couldn't have done it one cycle later, and an innocent player could have one earlier.
 - No two suspects play the same part.
+- On a hard night, three questions are sure to leave one beat, whatever their answers are. This
+  check is proved to be exact for the questions that it tries. That it tries them all is only
+  tested.
 
 ## What's only tested
 - That seeds don't fall back on the spare. Each of the 60 pairs of a company and a culprit is dealt
@@ -83,6 +119,14 @@ these rules, so a check that's loosened or skipped fails the proof.
     everything on the map (40 seeds)
   - checks `tempo`, `compare` at every beat and `pace` for every errand against the map and the
     players' parts (20 seeds).
+- That a hard night keeps the seed's usual evening and witnesses (400 seeds). In a run by hand of
+  the first million seeds, none needed another evening. The check is compared with a slow model on
+  nights with only two suspects, some of which fail it.
+- That a hard night's words are true. The test detective puts every timing question to every suspect
+  (100 seeds), follows the hints to the beat and checks the ending (300 seeds), and checks the beats
+  that the hints list after random questions.
+- That nothing else gives the time away: the stories, looks, notes and hints read the same if the
+  whole accident is moved to another beat.
 - That the statements' words give the true beats and causes.
 - That a seed always gives the same mystery, and that each suspect is as likely to be guilty.
 - Reading what you type. The game's own words for players and times are typed back to it, and

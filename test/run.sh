@@ -21,3 +21,14 @@ done
 "$PROGRAM" --seed 3 < noise > game
 [ "$(grep -c 'looks at you politely' game)" = 2 ]
 grep -q '^SOLVED, with no hints' game
+
+# A hard night is settled by two timing questions, the first of them a megabyte long.
+{
+  printf 'ask sri when'
+  head -c 150000 /dev/zero | tr '\0' x | sed 's/x/ ladder/g'
+  printf '\n%s' 'ask endang when the stool went over' 'accuse ratna'
+} > moves
+"$PROGRAM" --seed 3 --hard < moves > game
+grep -q '^One question left' game
+grep -q 'That leaves beat 41' game
+grep -q '^SOLVED, with no hints' game
