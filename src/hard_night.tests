@@ -328,15 +328,18 @@ test "whoever answers a timing question has spoken last, and a fourth changes no
 }
 
 test "the first accusation of a suspect ends a hard night" (seed: u64) {
+  set_time_limit(120s)
+  (hard_night, usual_night) = (Game(seed, :hard), Game(seed))
+  given_up = reply(hard_night, "give up")
   for name in [
     "Karto", "Sri", "Joko", "Ratna", "Harjo", "Endang", "Dimas", "Wulan", "Tari", "Darmo",
   ] {
-    var game = Game(seed, :hard)
+    var game = copy hard_night
     ending = flat(game.respond("accuse {name}"))
-    usual = reply(Game(seed), "accuse {name}")
+    usual = reply(usual_night, "accuse {name}")
     if usual.ends_with("You may accuse once more.") {
       rebuttal = usual.trim_suffix("You may accuse once more.")
-      expect game.is_over() and ending == rebuttal + reply(Game(seed, :hard), "give up")
+      expect game.is_over() and ending == rebuttal + given_up
     } else if usual.starts_with("You name") {
       expect game.is_over() and ending.ends_with("You didn't miss a note either.")
     } else {

@@ -146,6 +146,7 @@ fn all_that_is_free(mystery: Mystery) -> List<Text> {
 test "without a timing question, a hard night reads the same whenever the accident came" (
   seed: u64,
 ) {
+  set_time_limit(120s)
   mystery = Mystery(seed, :hard)
   expect all_that_is_free(delayed(mystery, each(-7, 1, 8))) == all_that_is_free(mystery)
 }

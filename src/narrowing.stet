@@ -232,6 +232,7 @@ pub fn Search.of(hall: Rehearsal, statements: [Statement]) -> Search? {
   Search { questions, window }
 }
 
+// Whether three questions are sure to settle it.
 pub fn Search.is_fair(self) -> Bool {
   claim result == @needs_at_most(3)
 
@@ -239,7 +240,7 @@ pub fn Search.is_fair(self) -> Bool {
 }
 
 // This is the answer that the question gets if the bump came on this beat.
-pub spec fn is_answer(said: Placing, asked: Question, bump: Int) -> Bool {
+spec fn is_answer(said: Placing, asked: Question, bump: Int) -> Bool {
   said.event == asked.event and is_placed(bump + asked.delay, asked.player.part, said.rest)
 }
 

@@ -109,7 +109,9 @@ pub fn Notebook.hint(edit self, mystery: Mystery) -> Text {
     :errand => {
       @next_hint = :beat
       method = match mystery.night {
-        :ordinary => "follow the {prop} through your notes until you reach a gong or a note, and count from there."
+        :ordinary =>
+          "follow the {prop} through your notes until you reach a gong or a note, and count "
+            + "from there."
         :hard =>
           "count from the {prop} to each other event in your notes. An answer about when any "
             + "of them came is then a clue to the bump too."
