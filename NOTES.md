@@ -1,11 +1,10 @@
 # Notes
 
 ## Open questions about the spec
-- "Three questions couldn't settle it" is read as: no way of choosing them singles out every beat
-  that the stories allow. That's any beat which keeps all eight events within the piece. Working
-  back from who had time isn't counted on, here or in the hints.
-- "The pot" in a timing question always means its throw. So "when did the pot land" is answered
-  about the throw, and "when did the pot crash" names two events, and is refused.
+- On a hard night, should `compare crash` give the beat as soon as all eight stories are heard? The
+  ticket's list of refusals says so, but that would break rule 10, and no timing question would be
+  needed. So the rule is kept: until the timing answers leave just one beat, the reply is "Your
+  notes don't give that beat yet. Try: hint", even when no question is left.
 
 ## Rules that must always hold
 1. Exactly one player had time to do it, whatever the seed.
@@ -19,6 +18,9 @@
    beat without luck.
 9. Every answer to a timing question is true, the culprit's too.
 10. Until a hard night ends, only my three answers tie any event to the music.
+11. The beat that `compare` prints for an event is the one on which it really came, and the tables
+    are the very ones that its number gives.
+12. Comparing never uses up a question, an accusation or a hint, and leaves my notes as they were.
 
 ## Other rules
 - On an ordinary night one wrong accusation is forgiven, and the second ends the game. On a hard
@@ -42,8 +44,13 @@
   player could have one cycle earlier.
 - On an ordinary night the bump is never timed directly by the music, so finding its beat takes two
   witnesses or more.
-- `pace` and `compare` work out whatever they're asked, and don't say whether it's what happened.
-- `compare` takes a beat's own number. A count, such as "7 beats after the third gong", is refused.
+- `pace` and `compare` work out any errand or beat, and don't say whether it's what happened.
+- `compare` takes a beat's own number, or else an event, named as in a timing question. A number
+  outweighs any event, and a snack is ignored, even one that nobody brought. A count, such as "7
+  beats after the third gong" or "after the crash", is refused, but "before and after" isn't one.
+- Comparing at an event is refused for the first of these: a player who is absent or above
+  suspicion, two different events, furniture that isn't here, furniture that didn't move, and notes
+  that don't give the beat. They give none until all eight stories are heard.
 - An accusation begins with one player's name, and may go on to a charge, as in "accuse Sri of
   taking the satay". With a second name, or a word before the charge that the game doesn't know,
   it's refused.
@@ -62,7 +69,9 @@
 
 ## Other rules of a hard night
 - The evening, culprit and witnesses are the seed's usual ones. If three questions couldn't settle
-  that evening, the same company and culprit get the next good one that they could.
+  that evening, the same company and culprit get the next good one that they could. To settle it,
+  some way of choosing them has to single out every beat that keeps all eight events within the
+  piece. Working back from who had time isn't counted on, here, in the hints or in `compare`.
 - A story never mentions a gong or a note. A fall is timed from the fall that caused it, the crash
   from the pot's throw, the sandal from the crash and the gecko from the first fall, which has no
   time itself.
@@ -70,6 +79,8 @@
   and one event. The pot and the furniture that threw it are one event. A snack is no event, even
   "sticky rice" or "rice balls". A command with "when" in it, such as an accusation, stays a
   command.
+- "The pot" always means its throw. So "when did the pot land" is answered about the throw, and
+  "when did the pot crash" names two events, and is refused.
 - A suspect places the event on one of their own notes, or between that note and their next. A note
   on a gong's beat is called by the gong, and beat 0 is "the opening". It isn't their story.
 - There are three timing questions. Asking the same player about the same event again is free, even
