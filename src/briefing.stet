@@ -101,6 +101,8 @@ pub fn help(night: Night) -> Text {
 }
 
 pub const closing_time: Str = "The caretaker is jingling his keys. There's no time for another."
+pub const one_event_only: Str = "Name one beat or one event, as in: compare crash"
+pub const beat_unknown: Str = "Your notes don't give that beat yet. Try: hint"
 
 pub table puzzled(muddle: Muddle) -> Str {
   :not_understood   => "The troupe looks at you politely. Try: ask sri. Or type help."

@@ -44,6 +44,7 @@ pub type Command =
   | look(Topic)
   | pace(who: List<Person>, snack: Snack?, prop: Prop?)
   | compare(who: List<Person>, at: Beat?)
+  | compare_when(who: List<Person>, things: List<Topic>)
   | accuse(Person)
   | muddled(Muddle)
 
@@ -209,12 +210,17 @@ fn parse_question(words: [Text]) -> Command {
   :ask(who, if words.all(word => is_greeting(word)) { :story } else { :unknown })
 }
 
-// There are only three timing questions, so the listener is never guessed, and no snack is taken
-// for the rice pot. Whether the things are one event depends on which of them threw the pot.
+// Lists the things that may name events, and takes no snack for the rice pot. Whether they're one
+// event depends on which of them threw the pot.
+fn things_in(words: [Text]) -> List<Topic> {
+  sentence = words.join(" ").replace("sticky rice", "lemper").replace("rice ball", "klepon ")
+  sentence.words().filter_map(word => thing_named(word))
+}
+
+// There are only three timing questions, so the listener is never guessed.
 fn parse_timing(words: [Text]) -> Command {
   [who] = people_in(words) else return :muddled(:bad_timing)
-  sentence = words.join(" ").replace("sticky rice", "lemper").replace("rice ball", "klepon ")
-  :ask_when(who, sentence.words().filter_map(word => thing_named(word)))
+  :ask_when(who, things_in(words))
 }
 
 fn parse_look(words: [Text]) -> Command {
@@ -251,7 +257,12 @@ fn parse_compare(words: [Text]) -> Command {
   if is_counted(words) { return :muddled(:bad_beat) }
 
   numbers = words.filter(word => word.bytes.any(byte => byte.is_digit()))
-  if numbers.is_empty() { return :compare(people_in(words), none) }
+  if numbers.is_empty() {
+    things = things_in(words).filter(thing => thing is not :snack(_))
+    if things.is_empty() { return :compare(people_in(words), none) }
+    return :compare_when(people_in(words), things)
+  }
+
   if numbers is [digits] and digits.to_int() is some(beat) and 1 <= beat <= music.last_beat {
     return :compare(people_in(words), beat)
   }

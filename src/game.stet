@@ -115,6 +115,19 @@ fn Game.compare(self, who: [Person], at: Beat?) -> Text {
   charts.parts_around(@suspects_among(who), tempo, beat)
 }
 
+fn Game.compare_when(self, who: [Person], things: [Topic]) -> Text {
+  hall = @mystery.rehearsal
+  if who.filter_map(person => @exemption(person)).first() is some(text) { return text }
+  [event] = interview.events_among(@mystery, things) else return briefing.one_event_only
+  if things.filter_map(thing => scenery.absence(hall, thing)).first() is some(text) { return text }
+  if event is :fall(prop) and not @mystery.accident.chain.has(prop) {
+    return "The {prop.name} stayed where it was put."
+  }
+
+  beat = @notebook.beat_of(@mystery, event) else return briefing.beat_unknown
+  page.blocks([scenery.on_beat(event, beat), @compare(who, beat)])
+}
+
 fn Game.confession(self) -> Text {
   page.blocks([
     finale.owning_up(@inquest.culprit),
@@ -204,6 +217,7 @@ fn Game.obey(edit self, typed: Command) -> Text {
     :look(topic) => interview.look(@mystery, topic)
     :pace(who, snack, prop) => @pace(who, snack, prop)
     :compare(who, at) => @compare(who, at)
+    :compare_when(who, things) => @compare_when(who, things)
     :notes => @notebook.show(@mystery)
     :hint => @notebook.hint(@mystery)
     :accuse(person) => @accuse(person)

@@ -1,12 +1,14 @@
 // What the detective has heard, and help with what to do next.
 import ./finale
 import ./interview
+import ./music { Beat }
 import ./mystery { Mystery }
 import ./narrowing { Search }
 import ./page
 import ./placing { Placing, max_questions }
 import ./scenery
 import ./speech
+import ./staging { Event }
 import ./troupe { Person }
 
 pub type Notebook {
@@ -61,10 +63,23 @@ pub fn Notebook.show(self, mystery: Mystery) -> Text {
   page.rows(lines)
 }
 
-// The last hint of a hard night. It goes by the stories and answers, and can't see the true beat.
-fn Notebook.timing_hint(self, take search: Search, errand: Str) -> Text {
+// Returns what a hard night's stories and timing answers leave open.
+fn Notebook.search(self, mystery: Mystery) -> Search {
+  var search = mystery.search()
   for said in @placings { search.learn(said) }
+  search
+}
 
+// Returns the beat of one of tonight's events, if the notes give it. A hard night's stories aren't
+// tied to the music, so they give none until the timing answers have settled the bump.
+pub fn Notebook.beat_of(self, mystery: Mystery, event: Event) -> Beat? {
+  if not @unheard(mystery).is_empty() { return none }
+  if mystery.night == :hard and @search(mystery).window.size() > 1 { return none }
+  mystery.accident.beat_of(event)
+}
+
+// The last hint of a hard night. It goes by the stories and answers, and can't see the true beat.
+fn Notebook.timing_hint(self, search: Search, errand: Str) -> Text {
   window = search.window
   if window.size() > 1 and @questions_left() > 0 {
     question = search.suggest(@questions_left())
@@ -121,7 +136,7 @@ pub fn Notebook.hint(edit self, mystery: Mystery) -> Text {
         "The errand was to the {snack}, and home by way of the {prop}. To find its beat, {method}"
       )
     }
-    :beat if mystery.night == :hard => @timing_hint(mystery.search(), "{snack} {prop}")
+    :beat if mystery.night == :hard => @timing_hint(@search(mystery), "{snack} {prop}")
     :beat => page.blocks([
       finale.reckoning(mystery),
       "Only one player HAD what the errand NEEDS, both before and after. Try:\n"

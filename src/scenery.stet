@@ -1,6 +1,6 @@
 // The words for the food and the furniture.
 import ./command { Topic }
-import ./music { seconds }
+import ./music { Beat, seconds }
 import ./page
 import ./props { Prop, Snack }
 import ./rehearsal { Rehearsal }
@@ -26,6 +26,11 @@ pub fn clause(event: Event) -> Text {
     :sandal => "the sandal landed"
     :gecko => "the gecko called"
   }
+}
+
+// As in "The stool went over on beat 31."
+pub fn on_beat(event: Event, beat: Beat) -> Text {
+  "{page.capitalized(clause(event))} on beat {beat}."
 }
 
 pub table sound(event: Event) -> Str {

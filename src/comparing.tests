@@ -1,0 +1,165 @@
+// Compares the parts at an event. The long exchanges are the owner's, word for word.
+import ./dossier { answer, investigate }
+import ./game { Game }
+import ./night { Night }
+
+const not_yet: Str = "Your notes don't give that beat yet. Try: hint"
+
+fn after_stories(seed: u64, night: Night = :ordinary) -> Game {
+  var game = Game(seed, night)
+  _ = investigate(edit game)
+  game
+}
+
+test "an event gives its beat and that beat's tables, and isn't a hint" {
+  var game = after_stories(3)
+  expect game.respond("compare ladder") == """
+    The ladder came down on beat 41.
+
+    You lay the parts side by side, around beat 41. Each o is a note.
+
+    each beat                   |1.1s           |0.8s           |0.7s
+    beat              28      32      36      40      44      48      52
+    Karto  gong     . . . . . o . . . . . . . . . . . . . . . o . . . . . . .
+    Sri    kenong   . . . . . o . . . . . . . o . . . . . . . o . . . . . . .
+    Joko   kempul   . o . . . . . . . . . . . . . . . o . . . . . . . . . . .
+    Ratna  suling   . o o o o . . . . . . . . . . . . o o o o . . . . . . . .
+    Endang gambang  o o o . o o o . . . . . . . . . o o o . o o o . . . . . .
+    Dimas  bonang   . . o o . . o o . . o . . . . . . . o o . . o o . . o . .
+                                                ^ 41
+
+                      last note         HAD   next note         HAD
+                        on beat      BEFORE     on beat       AFTER
+    Karto  gong              32        9.6s          48        5.6s
+    Sri    kenong            40        0.8s          48        5.6s
+    Joko   kempul            28       15.2s          44        2.4s
+    Ratna  suling            31       11.0s          44        2.4s
+    Endang gambang           33        8.5s          43        1.6s
+    Dimas  bonang            37        4.1s          45        3.2s
+    """
+  expect game.respond("compare sri joko crash") == """
+    The crash came on beat 55.
+
+    You lay the parts side by side, around beat 55. Each o is a note.
+
+    each beat       |0.8s           |0.7s           |0.5s           |0.4s
+    beat                  44      48      52      56      60      64      68
+    Sri    kenong   . . . . . . . o . . . . . . . o . . . . . . . o . . . . .
+    Joko   kempul   . . . o . . . . . . . . . . . . . . . o . . . . . . . . .
+                                                ^ 55
+
+                      last note         HAD   next note         HAD
+                        on beat      BEFORE     on beat       AFTER
+    Sri    kenong            48        4.9s          56        0.7s
+    Joko   kempul            44        8.1s          60        2.7s
+    """
+  expect game.respond("accuse ratna").contains("SOLVED, with no hints and no mistakes.")
+}
+
+test "events are named as in a timing question" {
+  (line, heading, by_number) = each(
+    ("compare gecko", "The gecko called on beat 14.", "compare 14"),
+    ("compare the rice pot", "The plank flung the rice pot on beat 33.", "compare 33"),
+    (
+      "compare wulan when the plank flung the pot",
+      "The plank flung the rice pot on beat 33.",
+      "compare wulan 33",
+    ),
+    ("Compare the sandal, please.", "The sandal landed on beat 38.", "compare 38"),
+    (
+      "lay the parts before and after the umbrella",
+      "The parasol sprang open on beat 27.",
+      "compare 27",
+    ),
+  )
+  game = after_stories(157)
+  expect answer(game, line) == "{heading}\n\n{answer(game, by_number)}"
+}
+
+test "no beat is given until all eight stories are heard" {
+  witnesses: List<Text> = ["karto", "sri", "joko", "ratna", "endang", "dimas", "tari", "darmo"]
+  last = witnesses[each(0..8)]
+  var game = Game(2)
+  expect game.respond("compare crash") == not_yet
+  for name in witnesses {
+    _ = game.respond(if name == last { "ask {name} about your part" } else { "ask {name}" })
+  }
+
+  expect game.respond("compare stool") == not_yet
+  _ = game.respond("ask {last}")
+  (notes, tables) = (answer(game, "notes"), answer(game, "compare 31"))
+  expect game.respond("compare stool") == "The stool went over on beat 31.\n\n{tables}"
+  expect game.respond("notes") == notes
+}
+
+test "the first refusal that applies is the whole reply" {
+  two_events = "Name one beat or one event, as in: compare crash"
+  (line, refusal) = each(
+    (
+      "compare tari crash ladder",
+      "Bu Tari was busy on every beat, in full view, and isn't a suspect.",
+    ),
+    (
+      "compare harjo crash",
+      "Pak Harjo couldn't come tonight, and will be sorry to have missed it.",
+    ),
+    ("compare ladder stool", two_events),
+    ("compare pot crash", two_events),
+    ("compare broom mat", two_events),
+    ("compare broom", "There's no broom here tonight. See the map."),
+    ("compare mat", "The mat stayed where it was put."),
+  )
+  night = each(Night.all)
+  expect answer(Game(3, night), line) == refusal
+  expect answer(after_stories(3, night), line) == refusal
+}
+
+test "a number or a count outweighs an event, and a snack is no event" {
+  game = after_stories(157, each(Night.all))
+  for (line, plain) in [
+    ("compare ladder 40", "compare 40"),
+    ("compare broom mat 40", "compare 40"),
+    ("compare sticky rice", "compare"),
+    ("compare sri rice balls", "compare sri"),
+    ("compare crash rice balls satay tempeh sticky rice martabak krupuk", "compare crash"),
+  ] {
+    expect answer(game, line) == answer(game, plain)
+  }
+
+  for line in ["compare two beats after the crash", "compare after the crash", "compare crash 81"] {
+    expect answer(game, line)
+      == "Give one beat from 1 to 80. Five beats after the second gong is: compare 37"
+  }
+}
+
+test "a hard night gives the beat once the timing answers have settled it" {
+  expect answer(Game(4242, :hard), "compare crash") == not_yet
+
+  var game = after_stories(4242, :hard)
+  expect game.respond("compare parasol") == not_yet
+  expect game.respond("ask sri when the parasol sprang open").ends_with("Two questions left.")
+  expect game.respond("compare parasol") == not_yet
+
+  settled = "The parasol sprang open on beat 30.\n\n{answer(game, "compare 30")}"
+  expect game.respond("ask ratna when the ladder came down").ends_with("One question left.")
+  expect game.respond("compare parasol") == settled
+  expect game.respond("ask joko when the crash came").ends_with("No questions left.")
+
+  notes = answer(game, "notes")
+  expect game.respond("compare parasol") == settled
+  expect game.respond("notes") == notes
+  expect game.respond("accuse dimas").contains("SOLVED, with no hints and no mistakes.")
+}
+
+test "wasting the three questions doesn't earn the beat" {
+  var game = after_stories(4242, :hard)
+  for thing in ["pot", "crash", "sandal"] { _ = game.respond("ask karto when the {thing}") }
+  expect answer(game, "notes").ends_with("No questions left.")
+  expect game.respond("compare parasol") == not_yet
+}
+
+test "even an answer that's right on a note gives no beat without the stories" {
+  var game = Game(4242, :hard)
+  expect game.respond("ask ratna when the ladder came down").contains("right on")
+  expect game.respond("compare ladder") == not_yet
+}
