@@ -1,6 +1,7 @@
 // Compares the parts at an event. The long exchanges are the owner's, word for word.
-import ./dossier { answer, investigate }
+import ./dossier { Dossier, answer, flat, investigate, subject_of }
 import ./game { Game }
+import ./hard_dossier { Clue, fitting, read_clue }
 import ./night { Night }
 
 const not_yet: Str = "Your notes don't give that beat yet. Try: hint"
@@ -162,4 +163,48 @@ test "even an answer that's right on a note gives no beat without the stories" {
   var game = Game(4242, :hard)
   expect game.respond("ask ratna when the ladder came down").contains("right on")
   expect game.respond("compare ladder") == not_yet
+}
+
+// Compares at every event. `truth` is the seed's ordinary night, whose stories give the beats.
+fn check_events(game: Game, truth: Dossier, is_known: Bool) {
+  var played = copy game
+  for thing in truth.stories.values().map(story => subject_of(story)) + ["pot"] {
+    subject = if thing == "pot" { subject_of(truth.stories["Darmo"]) } else { thing }
+    beat = truth.beat_of("the {subject}")
+    for names in ["", "joko sri"] {
+      compared = played.respond("compare {names} {thing}")
+      if is_known {
+        heading = compared.cut('\n').0
+        expect heading.starts_with("The {subject} ") and heading.ends_with(" on beat {beat}.")
+        expect compared == "{heading}\n\n{played.respond("compare {names} {beat}")}"
+      } else {
+        expect compared == not_yet
+      }
+    }
+  }
+
+  expect played == game
+}
+
+test "every event is compared on the beat that the stories give, and nothing changes" (seed: u64) {
+  set_time_limit(120s)
+  var game = Game(seed)
+  truth = investigate(edit game)
+  check_events(game, truth, true)
+}
+
+test "after any timing questions, a hard night gives the beats just if one bump fits" (
+  seed: u64,
+  choices: [(u8, u8); 3],
+) {
+  set_time_limit(120s)
+  var usual = Game(seed), game = Game(seed, :hard), clues = List<Clue>()
+  truth = investigate(edit usual)
+  heard = investigate(edit game)
+  check_events(game, truth, false)
+  for (who, what) in choices {
+    line = "ask {heard.players[who % 6].name} when {subject_of(heard.stories.values()[what % 8])}"
+    clues.push(read_clue(heard, flat(game.respond(line))))
+    check_events(game, truth, fitting(heard, clues).size == 1)
+  }
 }

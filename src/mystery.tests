@@ -140,6 +140,10 @@ fn all_that_is_free(mystery: Mystery) -> List<Text> {
   }
 
   for _ in 0..4 { told.push(notes.hint(mystery)) }
+  for happening in mystery.accident.happenings {
+    if notes.beat_of(mystery, happening.event) is some(beat) { told.push("{beat}") }
+  }
+
   told + [notes.show(mystery)]
 }
 

@@ -32,3 +32,14 @@ grep -q '^SOLVED, with no hints' game
 grep -q '^One question left' game
 grep -q 'That leaves beat 41' game
 grep -q '^SOLVED, with no hints' game
+
+# Once everybody is heard, the parts are compared at an event, even if it's named for a megabyte.
+{
+  printf 'ask %s\n' karto sri joko ratna endang dimas tari darmo
+  printf 'compare'
+  head -c 100000 /dev/zero | tr '\0' x | sed 's/x/ pot plank/g'
+} > moves
+"$PROGRAM" --seed 3 < moves > game
+grep -q '^The plank flung the rice pot on beat 53\.$' game
+"$PROGRAM" --seed 3 --hard < moves > game
+grep -q "^Your notes don't give that beat yet" game
