@@ -22,8 +22,12 @@ had the time that the errand needs, both before the bump and after it.
 | `look snacks`, `look stool`, `map`, `tempo` | examine and measure |
 | `pace satay stool`, `pace sri satay stool` | time an errand, for everybody or leg by leg |
 | `compare`, `compare 37` | lay the parts side by side, for a cycle or around a beat |
+| `compare crash`, `compare sri joko ladder` | the same around an event, once your notes give its beat |
 | `accuse sri` | name the culprit. One mistake is forgiven, except on a hard night |
 | `who`, `notes`, `hint`, `help`, `give up`, `quit` | |
+
+An event is a piece of furniture, the crash, the sandal, the gecko, or the pot, which means its
+throw. On an ordinary night, your notes give its beat once you've heard all eight stories.
 
 Here's a short way through seed 3, which spoils it:
 
@@ -41,10 +45,10 @@ tie them to the music, you have three timing questions, and then one accusation.
     gong, and before my next note."
     Two questions left.
 
-Name one suspect and one event: a piece of furniture, the crash, the sandal, the gecko, or the pot,
-which means its throw. Any suspect can place any event among their own notes, so hear the stories
-and `compare` the parts before you choose. Three good questions always settle the beat, and poor
-ones may leave you guessing. A repeat is free, and so is a question that gets no timing answer.
+Name one suspect and one event. Any suspect can place any event among their own notes, so hear the
+stories and `compare` the parts before you choose. Three good questions always settle the beat, and
+poor ones may leave you guessing. A repeat is free, and so is a question that gets no timing answer.
+`compare crash` is free too, but it needs all eight stories and answers that leave just one beat.
 
 **"When" is read as a keyword.** Any question with that word is a timing question, so "Sri, were you
 scared when the ladder fell?" uses one up. A question without it never is, so "what time did the

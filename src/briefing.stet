@@ -81,6 +81,7 @@ fn commands(night: Night) -> Text {
       pace sri satay stool    walk it with one player, leg by leg
       compare                 lay the parts side by side
       compare 37              see how long each was free before and after beat 37
+      compare crash           the same at an event, once your notes give its beat
       accuse sri              name the culprit ({mistakes})
       who, notes, hint, help, give up, quit
 

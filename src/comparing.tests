@@ -208,3 +208,7 @@ test "after any timing questions, a hard night gives the beats just if one bump 
     check_events(game, truth, fitting(heard, clues).size == 1)
   }
 }
+
+test "the help tells of comparing at an event" {
+  expect answer(Game(3, each(Night.all)), "help").contains("\n  compare crash ")
+}
