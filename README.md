@@ -77,10 +77,20 @@ Of a hard night:
   a timing question adds one, and none is struck out. That it's about the event that you named is
   only tested.
 - The search behind the hints sees only the hall, the stories and the answers. It starts from every
-  beat that keeps the events within the piece, and never rules out the true one. If some question is
-  sure to lead to a single beat with the questions that are left, it suggests such a one.
+  beat that keeps the events within the piece, and keeps just those that fit the answers, the true
+  one among them. If some question is sure to lead to a single beat with the questions that are
+  left, it suggests such a one.
 - The ending follows those suggestions, and its three true answers or fewer leave only the true
   beat.
+
+Of `compare`:
+- Given one of tonight's events, and nobody but suspects, it gives the beat just when all eight
+  stories are in your notes and, on a hard night, no other beat fits your timing answers. Otherwise
+  it says that your notes don't give it yet. Its other refusals, and which event your words name,
+  are only tested.
+- That beat is the one on which the event came, and the tables are those that its number gives.
+- Comparing changes nothing in the game, so it uses up no question, accusation or hint, and leaves
+  the notes as they were.
 
 Of time and distance:
 - The rule that picks the culprit gives a player time exactly when none of their notes falls at the
@@ -123,6 +133,8 @@ these rules, so a check that's loosened or skipped fails the proof.
     everything on the map (40 seeds)
   - checks `tempo`, `compare` at every beat and `pace` for every errand against the map and the
     players' parts (20 seeds).
+- That `compare` prints the event's true beat in its first line. On random seeds the test detective
+  compares at every event, on an ordinary night and after each of three random timing questions.
 - That a hard night keeps the seed's usual evening and witnesses (400 seeds). In a run by hand of
   the first million seeds, none needed another evening. The check is compared with a slow model on
   nights with only two suspects, some of which fail it.

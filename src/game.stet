@@ -116,15 +116,35 @@ fn Game.compare(self, who: [Person], at: Beat?) -> Text {
 }
 
 fn Game.compare_when(self, who: [Person], things: [Topic]) -> Text {
-  hall = @mystery.rehearsal
+  // Asked about suspects and one of tonight's events, it gives the true beat and that beat's own
+  // tables, unless that would tell more than the notes do.
+  claim every happening in @mystery.accident.happenings {
+    if interview.events_among(@mystery, things) == [happening.event]
+        and every person in who { is_suspect(person, @mystery) } {
+      result
+        == if @notebook.gives_beats(@mystery) {
+          page.blocks([
+            scenery.on_beat(happening.event, happening.beat),
+            @compare(who, happening.beat),
+          ])
+        } else {
+          briefing.beat_unknown
+        }
+    }
+  }
+
   if who.filter_map(person => @exemption(person)).first() is some(text) { return text }
   [event] = interview.events_among(@mystery, things) else return briefing.one_event_only
-  if things.filter_map(thing => scenery.absence(hall, thing)).first() is some(text) { return text }
-  if event is :fall(prop) and not @mystery.accident.chain.has(prop) {
-    return "The {prop.name} stayed where it was put."
+  if event is :fall(prop) {
+    if scenery.absence(@mystery.rehearsal, :prop(prop)) is some(text) { return text }
+    if not @mystery.accident.chain.has(prop) { return "The {prop.name} stayed where it was put." }
   }
 
   beat = @notebook.beat_of(@mystery, event) else return briefing.beat_unknown
+  prove every happening in @mystery.accident.happenings {
+    if happening.event == event { happening.beat == beat }
+  }
+
   page.blocks([scenery.on_beat(event, beat), @compare(who, beat)])
 }
 
@@ -195,6 +215,9 @@ fn Game.obey(edit self, typed: Command) -> Text {
       some(person)
     else => old @inquest.cleared
   }
+
+  // Comparing uses nothing up, and leaves the notes as they were.
+  claim if typed is :compare(_, _) | :compare_when(_, _) { identical(self, old self) }
 
   // Only asking for a hint counts as one.
   claim @notebook.has_had_hint == (old @notebook.has_had_hint or typed == :hint)

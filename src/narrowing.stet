@@ -168,7 +168,7 @@ spec fn are_stories_of(statements: [Statement], hall: Rehearsal, accident: Accid
 }
 
 // The events would all be within the piece, even if they had come that many beats later.
-spec fn is_within_piece(happenings: [Happening], shift: Int) -> Bool {
+pub spec fn is_within_piece(happenings: [Happening], shift: Int) -> Bool {
   every happening in happenings { 0 <= happening.beat + shift <= 80 }
 }
 
@@ -176,13 +176,13 @@ spec fn is_within_piece(happenings: [Happening], shift: Int) -> Bool {
 pub fn Search.of(hall: Rehearsal, statements: [Statement]) -> Search? {
   claim never panics
 
-  // No beat is ruled out by something that the detective hasn't been told.
+  // No beat is ruled out by something that the detective hasn't been told, and none is kept that
+  // the stories rule out.
   claim every accident: Accident {
     if are_stories_of(statements, hall, accident) and result is some(search) {
       every bump in 0..=80 {
-        if is_within_piece(accident.happenings, bump - accident.incident.beat) {
-          search.window.has(bump)
-        }
+        search.window.has(bump)
+          == is_within_piece(accident.happenings, bump - accident.incident.beat)
       }
     }
   }
@@ -206,9 +206,9 @@ pub fn Search.of(hall: Rehearsal, statements: [Statement]) -> Search? {
 
     invariant every accident: Accident {
       every bump in 0..=80 {
-        if are_stories_of(statements, hall, accident)
-            and is_within_piece(accident.happenings, bump - accident.incident.beat) {
+        if are_stories_of(statements, hall, accident) {
           window.has(bump)
+            == is_within_piece(accident.happenings[..at], bump - accident.incident.beat)
         }
       }
     }
@@ -244,8 +244,32 @@ spec fn is_answer(said: Placing, asked: Question, bump: Int) -> Bool {
   said.event == asked.event and is_placed(bump + asked.delay, asked.player.part, said.rest)
 }
 
+// The answer would still be true, even if the events had come that many beats later.
+pub spec fn still_fits(said: Placing, happenings: [Happening], shift: Int) -> Bool {
+  every happening in happenings {
+    if happening.event == said.event {
+      is_placed(happening.beat + shift, said.player.part, said.rest)
+    }
+  }
+}
+
 // Rules out the beats that don't fit an answer.
 pub fn Search.learn(edit self, said: Placing) {
+  // It keeps every beat that fits the answer, and no other.
+  claim every hall: Rehearsal {
+    every accident: Accident {
+      if is_pratfall(accident)
+          and (old self).is_about(hall, accident)
+          and placing.is_true(said, hall, accident) {
+        every bump in 0..=80 {
+          @window.has(bump)
+            == ((old @window).has(bump)
+              and still_fits(said, accident.happenings, bump - accident.incident.beat))
+        }
+      }
+    }
+  }
+
   // An answer to a question that could be relied on leaves one question fewer to ask.
   claim every accident: Accident {
     every hall: Rehearsal {
