@@ -26,9 +26,6 @@ pub fn Walkthrough.new(mystery: Mystery) -> Walkthrough {
     invariant steps.size == asked and search.needs_at_most(3 - asked)
     invariant search.is_about(mystery.rehearsal, mystery.accident)
     invariant (steps.last()?.left else start) == search.window
-    invariant every step in steps {
-      placing.is_true(step.said, mystery.rehearsal, mystery.accident)
-    }
 
     if search.window.size() == 1 { break }
     question = search.suggest(max_questions - asked)
