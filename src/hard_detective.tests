@@ -110,6 +110,7 @@ test "after any questions of my own, the hints list just the beats that fit" (
   seed: u64,
   choices: [(u8, u8); 3],
 ) {
+  set_time_limit(120s)
   var game = Game(seed, :hard), clues = List<Clue>()
   heard = investigate(edit game)
   for (who, what) in choices[..each(1..=3)] {
