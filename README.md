@@ -56,8 +56,11 @@ ladder fall, Sri?" only gets her story, or the name of the witness. "When did th
 answered about the throw: for the landing, ask about the crash.
 
 ## What's proved
-These proofs are about the mystery as the game holds it, and about commands once they've been read.
-They stop short of the words that are printed or typed, which are only tested.
+The proofs are about the mystery, your notes and the outcome, as the game holds them. Three jobs are
+only tested, for every rule below:
+- reading what you type, such as which player, event or beat you mean
+- printing the right words and figures
+- putting each story and timing answer that you hear into your notes.
 
 For every seed, on either kind of night:
 - Dealing finishes without a crash, and gives a mystery. If 20,000 evenings in a row fail the checks
@@ -73,21 +76,21 @@ For every seed, on either kind of night:
 Of a hard night:
 - No statement is tied to the music. Each is timed from the event that caused it, the sandal from
   the crash, and the gecko from the first fall.
-- A game's notes never hold more than three timing answers, and each is true, whoever gave it. Only
-  a timing question adds one, and none is struck out. That it's about the event that you named is
-  only tested.
-- The search behind the hints sees only the hall, the stories and the answers. It starts from every
-  beat that keeps the events within the piece, and keeps just those that fit the answers, the true
-  one among them. If some question is sure to lead to a single beat with the questions that are
-  left, it suggests such a one.
-- The ending follows those suggestions, and its three true answers or fewer leave only the true
-  beat.
+- Your notes never hold more than three timing answers, and each is true, whoever gave it. Only a
+  timing question adds one, and none is struck out. Which timing questions are free is only tested.
+- The hints search for the bump's beat by the hall, the stories and your answers alone. The search
+  keeps just the beats that fit those, with every event inside the piece. The true one is always
+  among them.
+- If a question that the search tries is sure to lead to the beat before your questions run out, it
+  picks such a one. It's only tested that it tries every suspect and event, and that the hint gives
+  you its pick.
+- The ending uses three answers at most, all true, and finishes on the true beat. It's only tested
+  that it asks what the hints would, and that the beats it lists follow from those answers.
 
 Of `compare`:
-- Given one of tonight's events, and nobody but suspects, it gives the beat just when all eight
-  stories are in your notes and, on a hard night, no other beat fits your timing answers. Otherwise
-  it says that your notes don't give it yet. Its other refusals, and which event your words name,
-  are only tested.
+- It gives an event's beat once all eight stories are in your notes, and not before. On a hard
+  night, your timing answers must also leave just one beat. What it says if you name somebody who
+  isn't a suspect, two events, or furniture that didn't fall is only tested.
 - That beat is the one on which the event came, and the tables are those that its number gives.
 - Comparing changes nothing in the game, so it uses up no question, accusation or hint, and leaves
   the notes as they were.
@@ -101,13 +104,14 @@ Of time and distance:
   the map is only tested.
 
 Of a game:
-- Accusing the one suspect who had time wins, and nothing else does. An accusation loses the game
-  just when it names a second innocent suspect, or on a hard night the first. On an ordinary night a
-  first mistake is never forgotten.
-- Only accusing one of tonight's suspects, giving up or quitting can cost a chance or end the game.
-  Only `hint` counts as a hint.
-- The mystery never changes during a game, and a line that's refused as unclear changes nothing.
-  Which lines are refused, and whom a line names, is only tested.
+- Accusing the one suspect who had time wins, and nothing else does.
+- On an ordinary night, the first innocent suspect that you accuse is cleared for good, and accusing
+  a second loses the game. On a hard night, accusing the first loses it.
+- Only accusing one of tonight's suspects, giving up or quitting can use up an accusation or end the
+  game. Only `hint` counts as a hint.
+- The mystery never changes during a game.
+- A line that can't be read as a command or a question changes nothing. For a timing question that
+  names no event, or two, that's only tested.
 
 ## What's checked every time a mystery is dealt
 An evening that fails is thrown away. It's proved that every mystery, the spare included, meets
@@ -116,9 +120,8 @@ these rules, so a check that's loosened or skipped fails the proof.
 - Nobody makes or misses the errand by less than 0.3 s, and at most one suspect plays on the bump.
 - The culprit couldn't have done it one cycle later, and an innocent player could have one earlier.
 - No two suspects play the same part.
-- On a hard night, three questions are sure to leave one beat, whatever their answers are. This
-  check is proved to be exact for the questions that it tries. That it tries them all is only
-  tested.
+- On a hard night, three well-chosen questions are sure to leave one beat, whatever their answers
+  are. This check uses the hints' search, and is proved to be exact for the questions that it tries.
 
 ## What's only tested
 - That seeds don't fall back on the spare. Each of the 60 pairs of a company and a culprit is dealt
@@ -147,7 +150,8 @@ these rules, so a check that's loosened or skipped fails the proof.
 - That a seed always gives the same mystery, and that each suspect is as likely to be guilty.
 - Reading what you type. The game's own words for players and times are typed back to it, and
   accusations are tried with unknown words in them. It goes by the words that it knows, so an
-  unusual question can still get an answer on another topic.
+  unusual line can be misread, and that can cost a timing question or an accusation. REVIEWS.md has
+  examples.
 - That no line crashes the game, the prompt and the exit code.
 
 Most of the jokes and descriptions are checked by nothing.
