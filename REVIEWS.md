@@ -57,3 +57,60 @@ These follow README.md or NOTES.md, but could hurt a player. All are on seed 3 u
   compares at the pot's throw.
 - **An event that isn't known is silently ignored.** `compare the bump` and `compare sandals` show
   the plain cycle, though the game itself speaks of "the bump".
+
+## 2027-01-06, a second look, at 8c7c568
+
+Two more bugs, both in reading what's typed. The code is the same as above, so those three still
+stand, and aren't repeated. None was found in the mysteries or the figures.
+
+### What was tried
+- On seeds 1 to 20,000: the order of the retelling's sentences, the map against the walk and the
+  chain of furniture, and the table of longest rests against the parts and the tempo.
+- On those seeds' hard nights, three random timing questions with a hint after each, and who had
+  time on the first beat that the last hint lists. No game took more than 0.1 s.
+- About 90 typed lines, mostly `look`, `pace`, an ordinary night's questions, and commands that
+  don't open their line. Also 1,000 games of about 300 random lines in the game's own words, none
+  of which crashed.
+- Playing a line at a time through pipes and on a terminal, with an arrow key, backspaces, a line
+  sent in two pieces, input that doesn't block, and no last newline. Each reply came at once.
+
+### Bugs, worst first
+1. **An accusation or a comparison spends a timing question if a word comes before the command.**
+   - Input, with `--seed 3 --hard`: `Ratna, I accuse you of being away when the ladder fell`,
+     `Now I accuse Ratna of being away when the ladder fell`, or `Now compare Sri when the ladder
+     fell`.
+   - Right answer: the command, or else a free refusal. None of these is a question. NOTES.md says
+     that a command with "when" in it stays a command, that comparing never uses up a question
+     (rule 12), and that a line that isn't understood costs nothing (rule 7). `I accuse you, Ratna,
+     of being away when the ladder fell` wins, and `compare sri when the ladder fell` is free.
+   - What it did: nobody was accused and nothing was compared. The player who was named said when
+     the ladder came down, and then "Two questions left."
+2. **A question to the gong player goes to somebody else after "Next".** This one costs nothing.
+   - Input, with `--seed 3`: `ask sri`, then `Next, the gong player: what did you hear?`
+   - Right answer: Karto's story, as `Next, the flute player: what did you hear?` gets Ratna's.
+     NOTES.md says that "the gong" is Karto's, and here it doesn't tell the time.
+   - What it did: Sri told her story again. It's the reverse of the first review's bug 1, so try
+     both after mending either.
+
+### Gaps for the owner to decide
+- **A hard night's last hint can lead to an innocent player.** With `--seed 21 --hard`, hear all
+  eight stories, then `ask sri when parasol`, `ask ratna when parasol`, `ask wulan when pot`, and
+  `hint` three times. It lists beats 18 to 23, says "On the true beat, only one player HAD what the
+  errand NEEDS", and suggests `compare 18`. There only Wulan had time, and accusing her loses. The
+  hint is true and says "Try each", but doesn't warn that a wrong beat can pass its test too. Random
+  questions left several beats in 9,580 games, and in 1,566 the suggested one singled out an
+  innocent player.
+- **A description after "who" is ignored, even if it's of somebody else.** With `--seed 1 --hard`,
+  where Joko of the hanging gongs "delivers parcels by day" and did it, `accuse the gong player who
+  delivers parcels` accuses Karto and loses.
+- **A question about two things is answered about the first, without saying which.** On seed 3,
+  `Ratna, did the mat or the ladder fall first?` gets "That, at least, stayed where it was put."
+  That's true of the mat, but she's the witness who heard the ladder fall.
+- **The retelling can sound the gong before its player is back.** `give up` on seed 10 has "GONG,
+  the third. Karto sits down, the picture of concentration. Karto comes in on the gong". The times
+  are right, but it reads as a missed note. It happens on 917 of the 20,000 seeds.
+- **The retelling leaves out a gecko that called before the culprit left.** That's 97 of the seeds.
+  On 59, such as 473, the proof below it then counts from that gecko.
+- **The map can make the story hard to believe.** On seed 14, Wulan's "way back" from a snack three
+  paces from her seat is 25 paces, by way of the far corner. On seed 18, the ladder knocks over a
+  stool 11 paces away, past all three snacks. The walks' figures are still right.
