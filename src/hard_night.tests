@@ -1,5 +1,5 @@
 // Plays hard nights. The long exchanges are the owner's, word for word.
-import ./dossier { flat, reply }
+import ./dossier { flat, investigate, reply }
 import ./game { Game }
 import ./night { Night }
 
@@ -325,6 +325,31 @@ test "whoever answers a timing question has spoken last, and a fourth changes no
   expect reply(game, "what did you hear?").starts_with("Mas Joko")
   expect game.respond("ask ratna when the crash came").starts_with("The caretaker")
   expect game == after_questions(3)
+}
+
+// On beat 18 only Wulan had time, and she's innocent.
+test "with several beats and no question left, the last hint says to try them all" {
+  var game = Game(21, :hard)
+  _ = investigate(edit game)
+  for line in ["sri when parasol", "ratna when parasol", "wulan when pot"] {
+    _ = game.respond("ask {line}")
+  }
+
+  for _ in 0..2 { _ = game.respond("hint") }
+  expect game.respond("hint") == """
+    For the bump, your notes leave beats 18, 19, 20, 21, 22 and 23.
+
+    On the true beat, only one player HAD what the errand NEEDS. But a wrong
+    beat can single out an innocent player, so try them all before you accuse:
+      pace lemper parasol
+      compare 18
+      compare 19
+      compare 20
+      compare 21
+      compare 22
+      compare 23
+    """
+  expect game.respond("compare crash") == "Your notes don't give that beat yet. Try: hint"
 }
 
 test "the first accusation of a suspect ends a hard night" (seed: u64) {
