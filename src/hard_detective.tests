@@ -38,6 +38,18 @@ test "and so they are on each of the first 100 hard nights" {
   for seed in 1..=100 { check_answers(u64(seed)) }
 }
 
+// The hint treats the beats that fit alike. It has me compare at each, which works, and at no
+// other.
+fn check_advice(take game: Game, hint: Str, beats: [Int]) {
+  advice = after(hint, "\n\n")
+  expect numbers_in(advice) == beats
+  expect advice.contains("try them all") == (beats.size > 1)
+  expect advice.ends_with(beats.map(beat => "\n  compare {beat}").join(""))
+  for beat in beats {
+    expect game.respond("compare {beat}").contains("around beat {beat}.")
+  }
+}
+
 // Does what the hints say until one lists beats, and returns those. Each suggestion has to be of
 // use.
 fn follow_hints(edit game: Game, heard: Dossier, edit clues: List<Clue>) -> List<Int> {
@@ -49,10 +61,11 @@ fn follow_hints(edit game: Game, heard: Dossier, edit clues: List<Clue>) -> List
     expect hint.lines().all(line => line.size < 80)
     if beats.size == 1 or clues.size == 3 {
       expect numbers_in(between(flat(hint), "your notes leave", ".")) == beats
-      expect hint.ends_with("compare {beats[0]}")
+      check_advice(game, hint, beats)
       return beats
     }
 
+    expect numbers_in(hint).is_empty()
     clues.push(read_clue(heard, flat(game.respond(after(hint, "Try: ")))))
     expect fitting(heard, clues).size < beats.size
   }
