@@ -1,10 +1,7 @@
 # Notes
 
 ## Open questions about the spec
-- On a hard night, should `compare crash` give the beat as soon as all eight stories are heard? The
-  ticket's list of refusals says so, but that would break rule 10, and no timing question would be
-  needed. So the rule is kept: until the timing answers leave just one beat, the reply is "Your
-  notes don't give that beat yet. Try: hint", even when no question is left.
+None.
 
 ## Rules that must always hold
 1. Exactly one player had time to do it, whatever the seed.
@@ -21,6 +18,7 @@
 11. The beat that `compare` prints for an event is the one on which it really came, and the tables
     are the very ones that its number gives.
 12. Comparing never uses up a question, an accusation or a hint, and leaves my notes as they were.
+13. The last hint never favors one of several beats that my notes allow.
 
 ## Other rules
 - On an ordinary night one wrong accusation is forgiven, and the second ends the game. On a hard
@@ -91,5 +89,7 @@
   and how many questions are left.
 - Hints use only what's been heard. The last one suggests a timing question, which is sure to lead
   to the beat if any is. Once one beat is left, or no question is, it lists the beats that still
-  fit.
+  fit, with a `compare` for each. If there are several, it warns that a wrong one can single out an
+  innocent player.
+- `compare` gives no event's beat until the answers leave just one, even with no question left.
 - The ending proves the beat by the questions that the hints would have suggested from the start.

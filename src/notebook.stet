@@ -144,12 +144,14 @@ fn Notebook.timing_hint(self, search: Search, errand: Str) -> Text {
   advice = if window.size() == 1 {
     "Only one player HAD what the errand NEEDS, both before and after. Try:"
   } else {
-    "On the true beat, only one player HAD what the errand NEEDS. Try each, as in:"
+    "On the true beat, only one player HAD what the errand NEEDS. But a wrong beat can single out "
+      + "an innocent player, so try them all before you accuse:"
   }
 
+  comparisons = List.filled_by(window.size(), at => "  compare {window.first + at}")
   page.blocks([
     page.paragraph("For the bump, your notes leave {speech.beats_in(window)}."),
-    "{advice}\n  pace {errand}\n  compare {window.first}",
+    page.rows([page.paragraph(advice), "  pace {errand}"] + comparisons),
   ])
 }
 
