@@ -189,6 +189,22 @@ test "an accusation that's only half understood doesn't blame whoever it mention
   expect game.inquest == Game(3).inquest
 }
 
+// Sri did it in neither mystery. "Не" means "not", and Dimas plays the small gongs.
+test "a foreign word, or one for another player's instrument, isn't skipped in an accusation" {
+  (seed, line, meant, culprit) = each(
+    (u64(3), "accuse не sri", "accuse “Ratna”", "Mbak Ratna"),
+    (3, "accuse sri или Джоко", "accuse “Ratna”", "Mbak Ratna"),
+    (18, "accuse the small kettle gongs", "accuse the rack of small gongs", "Dik Dimas"),
+  )
+  night = each(Night.all)
+  var game = Game(seed, night)
+  expect game.respond(line) == "Name just one player, and nothing else, as in: accuse sri"
+  expect game == Game(seed, night)
+
+  ending = game.respond(meant)
+  expect ending.starts_with("You name {culprit}.") and ending.contains("no hints and no mistakes")
+}
+
 // In mystery 3 Bu Tari says that the crash came then, which is beat 55.
 test "a count of beats isn't taken for the number of a beat" {
   expect reply(3, "compare 7 beats after the third big gong") == briefing.puzzled(:bad_beat)
