@@ -1,3 +1,4 @@
+import unicode
 import ./briefing
 import ./dossier { between, word }
 import ./mystery { Mystery }
@@ -90,10 +91,16 @@ test "a question can't be taken for an accusation, a hint or the end of the game
     | :muddled(_)
 }
 
-test "a suspect is known by the words that the cast list has for their instrument" (seed: u64) {
-  for row in between(briefing.cast(Mystery(seed).rehearsal), "suspects:\n", "\nAbove").lines() {
+// Lists the suspects with the cast list's words for their instruments, such as "the big gong".
+fn cast_of(seed: u64) -> List<(Person, Text)> {
+  between(briefing.cast(Mystery(seed).rehearsal), "suspects:\n", "\nAbove").lines().map(row => {
     person = Person.from_name(word(row, 1).lower_ascii()) else panic("each row has a name")
-    instrument = "the {between(row, " the ", ".")}"
+    (person, "the {between(row, " the ", ".")}")
+  })
+}
+
+test "a suspect is known by the words that the cast list has for their instrument" (seed: u64) {
+  for (person, instrument) in cast_of(seed) {
     for name in [instrument, "{instrument.trim_suffix("s")} player"] {
       expect parse("accuse {name}") == :accuse(person)
       expect parse("accuse {person.full_name()}, {name}") == :accuse(person)
@@ -140,6 +147,54 @@ test "no unknown word can come before or beside the name of the accused" (
     "whoever sat with {name}",
   )
   expect parse("accuse {accused}{each("", " of taking the satay")}") == :muddled(:bad_accusation)
+}
+
+test "in any alphabet, a word stops an accusation before its charge, and punctuation doesn't" (
+  start: u8,
+) {
+  for code in 0x80 + Int(start)..0x1_f000 by 256 {
+    c = Char.of(u32(code)) else continue
+    lines = ["accuse {c} sri", "accuse {c}sri{c}", "accuse sri {c} of it", "{c} accuse sri"]
+    if unicode.is_letter(c) or unicode.is_digit(c) {
+      for line in lines { expect parse(line) == :muddled(:bad_accusation) }
+      expect parse("accuse sri of {c}") == :accuse(:sri)
+    } else if unicode.category(c).label.starts_with("P") {
+      for line in lines { expect parse(line) == :accuse(:sri) }
+    }
+  }
+}
+
+test "an accent or a byte that isn't text is part of a word, and a space or an emoji isn't" {
+  expect parse(each("accuse sri\u{301}", "accuse sri forêt")) == :muddled(:bad_accusation)
+  expect parse(concat(["accuse ", [u8(0xed), 0xe5], " sri"])) == :muddled(:bad_accusation)
+  expect parse(each("accuse\u{a0}sri", "\u{feff}accuse sri", "accuse sri \u{2764}\u{fe0f}"))
+    == :accuse(:sri)
+}
+
+test "a word for an instrument can stand beside the accused just if it's true of theirs" (
+  seed: u64,
+) {
+  cast = cast_of(seed)
+  for (person, own) in cast {
+    expect parse("accuse {own} или Джоко") == :muddled(:bad_accusation)
+    expect parse("accuse {own} of taking two small klepon") == :accuse(person)
+    for (_, other) in cast {
+      for part in other.replace("-", " ").words().filter(part => part is not "the" | "of") {
+        // Whoever plays some gongs plays a gong, but "the gong" is Karto.
+        if part == "gong" { continue }
+        is_true = own.contains(part.trim_suffix("s"))
+        for accused in [
+          "{part} {person.name}",
+          "{person.name} {part}",
+          "{part} {own}",
+          "{own} {part}",
+        ] {
+          expect parse("accuse {accused}")
+            == if is_true { :accuse(person) } else { :muddled(:bad_accusation) }
+        }
+      }
+    }
+  }
 }
 
 test "an accusation may go on to say what was done" (person: Person) {
