@@ -50,8 +50,10 @@ None.
   suspicion, two different events, furniture that isn't here, furniture that didn't move, and notes
   that don't give the beat. They give none until all eight stories are heard.
 - An accusation begins with one player's name, and may go on to a charge, as in "accuse Sri of
-  taking the satay". With a second name, or a word before the charge that the game doesn't know,
-  it's refused.
+  taking the satay". It's refused if it has a second name. So it is if a word before the charge is
+  unknown, in any alphabet, or describes only another player's instrument, as "gongs" does beside
+  Ratna. Bytes that aren't text count as a word, and symbols don't. The "of" in "the rack of small
+  gongs" starts no charge.
 - Accusing somebody who is absent, above suspicion or already cleared costs nothing.
 - A player can be named by their instrument, and "the gong" is Karto's unless it's the kettle,
   hanging or small one. An instrument that tells the time, as in "after the third gong", names

@@ -1,5 +1,6 @@
 // Reads what the player types. It looks for words that it knows, so a whole question works as well
 // as a terse command.
+import unicode
 import ./music { Beat }
 import ./night { Night }
 import ./props { Prop, Snack }
@@ -124,6 +125,29 @@ const everybody_phrases: List<Text> = [
 fn words_of(line: [u8]) -> List<Text> {
   spaced = line.map(byte => if byte.is_letter() or byte.is_digit() { byte } else { ' ' })
   spaced.lower_ascii().words().map(word => word.utf8_lossy())
+}
+
+// Bytes that aren't UTF-8 are read as U+FFFD, and may be letters in some other encoding.
+fn separates_words(c: Char) -> Bool {
+  c != '\u{fffd}'
+    and (unicode.is_punctuation_or_symbol(c)
+      or c.is_space()
+      or unicode.category(c) is :control | :format
+      or unicode.is_default_ignorable(c))
+}
+
+// Unlike words_of, this keeps the letters of every alphabet.
+fn all_words_of(line: [u8]) -> List<Text> {
+  text = line.utf8_lossy().lower_ascii()
+  unicode
+    .split_where(text, c => separates_words(c))
+    .filter(word => not word.is_empty())
+    .map(word => Text(word))
+}
+
+// A command may have one word before it, as in "I accuse Sri".
+fn command_in(words: [Text]) -> [Text] {
+  if words.first() is some("i" | "please") { words[1..] } else { words }
 }
 
 fn person_named(word: Str) -> Person? {
@@ -270,22 +294,43 @@ fn parse_compare(words: [Text]) -> Command {
   :muddled(:bad_beat)
 }
 
-// Whether this word goes on from who did it to what they did, as in "of taking the satay".
-fn starts_charge(word: Str) -> Bool {
+// Whether this word goes on from who did it to what they did, as in "of taking the satay". In "the
+// rack of small gongs", the name isn't over yet.
+fn starts_charge(words: [Text], at: Int) -> Bool {
+  if words[at - 1..] is ["rack", "of", next, ..] and next != "the" and is_part_of_name(next) {
+    return false
+  }
+
+  word = words[at]
   word is "of" | "for" | "who" | "because" | "with" | "at" | "on" or thing_named(word) is not none
 }
 
-// An accusation can cost the game, so no word is skipped until the charge begins. It might be a
-// "not", or another name that's mistyped.
-fn parse_accusation(words: [Text]) -> Command {
-  [person] = people_in(words) else return :muddled(:bad_accusation)
-  var is_named = false
-  for at, word in words {
-    if is_named and starts_charge(word) { break }
-    if not is_part_of_name(word) and word is not "you" | "please" | "now" {
-      return :muddled(:bad_accusation)
-    }
+// Whether this word describes somebody's instrument, but not this person's.
+fn describes_another(word: Str, person: Person) -> Bool {
+  match word {
+    "big" => person != :karto
+    "bamboo" => person != :ratna
+    "two" | "string" => person != :harjo
+    "gongs" => person is not :karto | :sri | :joko | :dimas
+    else => gong_player(word) is some(player) and player != person
+  }
+}
 
+// An accusation can cost the game, so no word is skipped until the charge begins, whatever its
+// alphabet. It might be a "not", or another name that's mistyped.
+fn parse_accusation(line: [u8]) -> Command {
+  [person] = people_in(words_of(line)) else return :muddled(:bad_accusation)
+  typed = all_words_of(line)
+  words = command_in(typed)
+  if words is not ["accuse", ..] { return :muddled(:bad_accusation) }
+
+  var is_named = false
+  for at in 1..words.size {
+    if is_named and starts_charge(words, at) { break }
+
+    word = words[at]
+    is_known = is_part_of_name(word) or word is "you" | "please" | "now"
+    if not is_known or describes_another(word, person) { return :muddled(:bad_accusation) }
     if person_at(words, at) is not none { is_named = true }
   }
 
@@ -298,8 +343,8 @@ pub fn parse(line: [u8], night: Night = :ordinary) -> Command {
   if line.trim() == "?" { return :help }
   if line.trim().is_empty() { return :blank }
 
-  all_words = words_of(line)
-  words = if all_words.first() is some("i" | "please") { all_words[1..] } else { all_words[..] }
+  typed = words_of(line)
+  words = command_in(typed)
   match words {
     ["help", ..] | ["commands"] => :help
     ["who"] | ["cast"] | ["troupe"] | ["players"] | ["suspects"] => :cast
@@ -312,7 +357,7 @@ pub fn parse(line: [u8], night: Night = :ordinary) -> Command {
     ["look" | "examine" | "inspect", ..] => parse_look(words[1..])
     ["pace", ..] => parse_pace(words[1..])
     ["compare" | "parts" | "lay", ..] => parse_compare(words[1..])
-    ["accuse", ..] => parse_accusation(words[1..])
+    ["accuse", ..] => parse_accusation(line)
     _ if night == :hard and words.has("when") => parse_timing(listener_first(line))
     else => parse_question(listener_first(line))
   }
