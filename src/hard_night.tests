@@ -297,6 +297,72 @@ test "a question that gets no timing answer costs nothing" {
     """
 }
 
+test "a command that doesn't come first isn't taken for a timing question" {
+  lines: List<Text> = [
+    "Now I accuse Ratna of being away when the ladder fell",
+    "Ratna, I accuse you of being away when the ladder fell",
+    "Now compare Sri when the ladder fell",
+    "Now pace Sri to the ladder when it fell",
+    "notes",
+    "ask sri when the ladder fell",
+  ]
+  expect play(3, lines) == """
+    Put the command first, as in: accuse sri
+
+    Put the command first, as in: accuse sri
+
+    Put the command first, as in: accuse sri
+
+    Put the command first, as in: accuse sri
+
+    Still to hear: Karto, Sri, Joko, Ratna, Endang, Dimas, Tari and Darmo.
+    Three questions left.
+
+    Bu Sri: "The ladder came down after my first note following the second big
+    gong, and before my next note."
+    Two questions left.
+    """
+}
+
+test "an instrument that's only mentioned isn't asked a timing question" {
+  lines: List<Text> = [
+    "When did the ladder fall, counting from the gong?",
+    "Which gong was it when the ladder fell?",
+    "When did the ladder fall, counting from the kenong?",
+    "Sri, when did the ladder fall? After which gong?",
+    "ask the gong when the crash came",
+    "When did the stool go over, flute player?",
+    "notes",
+  ]
+  expect play(3, lines) == """
+    Name one suspect and one event, as in: ask sri when the crash came
+
+    Name one suspect and one event, as in: ask sri when the crash came
+
+    Name one suspect and one event, as in: ask sri when the crash came
+
+    Bu Sri: "The ladder came down after my first note following the second big
+    gong, and before my next note."
+    Two questions left.
+
+    Mbah Karto: "The crash came after the third big gong, and before my next
+    note."
+    One question left.
+
+    Mbak Ratna: "The stool went over right on my first note following the second
+    big gong."
+    No questions left.
+
+    Sri:    The ladder came down after my first note following the second big
+            gong, and before my next note.
+    Karto:  The crash came after the third big gong, and before my next note.
+    Ratna:  The stool went over right on my first note following the second big
+            gong.
+    Still to hear: Karto, Sri, Joko, Ratna, Endang, Dimas, Tari and Darmo.
+    No questions left.
+    """
+}
+
 fn after_questions(count: Int) -> Game {
   var game = Game(3, :hard)
   for name in ["karto", "sri", "joko"][..count] { _ = game.respond("ask {name} when the pot flew") }
