@@ -79,6 +79,12 @@ None.
   and one event. The pot and the furniture that threw it are one event. A snack is no event, even
   "sticky rice" or "rice balls". A command with "when" in it, such as an accusation, stays a
   command.
+- A line opens by addressing an instrument if only greetings and names come before it, and either it
+  is asked or greeted, or punctuation or the question itself comes next. "The gong rang when..."
+  addresses nobody, and "ask Sri and the gong when..." addresses two players.
+- An instrument straight after a word such as "after" tells the time, even if "player" follows it,
+  as in "after the gong player's first note". The drummer, the puppeteer and the dalang are people,
+  so those words name them as a name does.
 - "The pot" always means its throw. So "when did the pot land" is answered about the throw, and
   "when did the pot crash" names two events, and is refused.
 - A suspect places the event on one of their own notes, or between that note and their next. A note

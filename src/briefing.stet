@@ -112,4 +112,5 @@ pub table puzzled(muddle: Muddle) -> Str {
   :bad_route        => "Name one snack, one piece of furniture, or both, as in: pace satay stool"
   :bad_accusation   => "Name just one player, and nothing else, as in: accuse sri"
   :bad_timing       => "Name one suspect and one event, as in: ask sri when the crash came"
+  :buried_command   => "Put the command first, as in: accuse sri"
 }

@@ -29,6 +29,7 @@ pub type Muddle =
   | bad_route
   | bad_accusation
   | bad_timing
+  | buried_command
 
 pub type Command =
   | blank
@@ -121,6 +122,8 @@ const everybody_phrases: List<Text> = [
   "everyone", "everybody", "ask all", "to all", "you all", "them all", "all of you",
   "all the players",
 ]
+
+const clause_ends = ascii_set(",:;.?!")
 
 fn words_of(line: [u8]) -> List<Text> {
   spaced = line.map(byte => if byte.is_letter() or byte.is_digit() { byte } else { ' ' })
@@ -241,9 +244,45 @@ fn things_in(words: [Text]) -> List<Topic> {
   sentence.words().filter_map(word => thing_named(word))
 }
 
-// There are only three timing questions, so the listener is never guessed.
-fn parse_timing(words: [Text]) -> Command {
-  [who] = people_in(words) else return :muddled(:bad_timing)
+// Returns how many words at the start of a clause address somebody, as in "ask the gong when".
+// None do in "the gong rang when".
+fn address_size(clause: [Text]) -> Int {
+  end = clause.find_where(word => not is_greeting(word) and word is not "and" | "or")
+    else return clause.size
+  is_asked =
+    clause[..end].any(word => word is "ask" | "talk" | "speak" | "question" | "hello" | "hi")
+  starts_question =
+    clause[end] is "when" | "tell" | "do" | "can" or thing_named(clause[end]) is not none
+  if is_asked or starts_question { end } else { 0 }
+}
+
+fn is_personal(word: Str) -> Bool {
+  Person.from_name(word) is not none or word is "drummer" | "puppeteer" | "dalang"
+}
+
+// Everybody tells the time by the instruments, so in a timing question one stands for its player
+// only if "player" follows it, or the line opens by addressing it.
+fn listeners_in(line: [u8]) -> List<Person> {
+  var people = List<Person>(), is_opening = true
+  for clause in line.split_in(clause_ends) {
+    words = words_of(clause)
+    addressing = if is_opening { address_size(words) } else { 0 }
+    if addressing < words.size { is_opening = false }
+    for at, word in words {
+      is_meant = is_personal(word) or at < addressing or words[at + 1..] is ["player", ..]
+      if is_meant and person_at(words, at) is some(person) { people.push_unique(person) }
+    }
+  }
+
+  people
+}
+
+// There are only three timing questions, so neither the listener nor the command is guessed.
+fn parse_timing(line: [u8]) -> Command {
+  words = words_of(line)
+  if words.any(word => word is "accuse" | "compare" | "pace") { return :muddled(:buried_command) }
+
+  [who] = listeners_in(line) else return :muddled(:bad_timing)
   :ask_when(who, things_in(words))
 }
 
@@ -358,7 +397,7 @@ pub fn parse(line: [u8], night: Night = :ordinary) -> Command {
     ["pace", ..] => parse_pace(words[1..])
     ["compare" | "parts" | "lay", ..] => parse_compare(words[1..])
     ["accuse", ..] => parse_accusation(line)
-    _ if night == :hard and words.has("when") => parse_timing(listener_first(line))
+    _ if night == :hard and words.has("when") => parse_timing(line)
     else => parse_question(listener_first(line))
   }
 }

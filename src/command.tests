@@ -348,7 +348,7 @@ test "mentioning an instrument never changes whom a timing question is put to" (
         "when did the crash come, relative to {instrument}?",
         "when did the crash come? Was it on {instrument}?",
         "when did the crash come, {instrument}?",
-        "when did the crash come after {instrument} player's first note?",
+        "when did the crash come after the {person.instrument} player's first note?",
         "was {instrument} sounding when the crash came?",
         "{instrument} rang when the crash came?",
         "{instrument} 3, was that when the crash came?",
