@@ -133,6 +133,34 @@ test "a number or a count outweighs an event, and a snack is no event" {
   }
 }
 
+test "a count, a sum or a gong's number isn't shown as a beat" {
+  game = after_stories(3, each(Night.all))
+  for line in [
+    "compare 2 beats past the crash",
+    "compare 7 beats from the gong",
+    "compare two beats past the crash",
+    "compare crash + 2",
+    "compare gong 3",
+    "compare -5",
+  ] {
+    expect answer(game, line)
+      == "Give one beat from 1 to 80. Five beats after the second gong is: compare 37"
+  }
+
+  expect answer(game, "compare gong at 3") == """
+    You lay the parts side by side, around beat 3. Each o is a note.
+
+    each beat       |2.4s           |2.1s           |1.7s
+    beat                  4       8       12      16
+    Karto  gong     . . . . . . . . . . . . . . . o .
+                        ^ 3
+
+                      last note         HAD   next note         HAD
+                        on beat      BEFORE     on beat       AFTER
+    Karto  gong               0        7.2s          16       28.8s
+    """
+}
+
 test "a hard night gives the beat once the timing answers have settled it" {
   expect answer(Game(4242, :hard), "compare crash") == not_yet
 
