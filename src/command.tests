@@ -231,6 +231,46 @@ test "a time that's counted from a landmark is never compared as some other beat
   }
 }
 
+test "no way of counting is compared, in figures or in words, whatever else is named" (
+  count: Beat,
+  person: Person,
+  prop: Prop,
+) {
+  verb = each("compare", "lay the parts")
+  spelled = word(speech.beats(1 + count % 12), 0)
+  for number in ["{count}", spelled] {
+    for landmark in ["", "the crash", "the {prop.name}", person.called] {
+      for time in [
+        "{landmark} + {number}",
+        "{landmark}-{number}",
+        "{landmark} − {number}",
+        "+{number} {landmark}",
+        "{landmark} at gong {number}",
+        "Gong #{number} {landmark}",
+        "{number} beats {landmark}",
+        "{landmark}, {number} strokes on",
+        "{number} past {landmark}",
+        "{number} from {landmark}",
+      ] {
+        expect parse("{verb} {time}") == :muddled(:bad_beat)
+      }
+    }
+  }
+}
+
+test "a sign or a gong that isn't before a number doesn't stop a comparison" (beat: Beat) {
+  if beat == 0 { return }
+  (names, people) = each<(Str, List<Person>)>(
+    ("sri + joko", [:sri, :joko]),
+    ("sri-joko", [:sri, :joko]),
+    ("the gong at", [:karto]),
+    ("the hanging gongs", [:joko]),
+    ("the big gong, two-string fiddle", [:karto, :harjo]),
+    ("sri + two-string fiddle", [:sri, :harjo]),
+  )
+  expect parse("compare {names} {beat}{each("", " - please")}") == :compare(people, beat)
+}
+
 test "a beat's own number can be given in a sentence" (beat: Beat) {
   if beat == 0 { return }
   words = each("at beat", "around", "the parts before and after", "before and after beat")
