@@ -46,6 +46,8 @@ None.
 - `compare` takes a beat's own number, or else an event, named as in a timing question. A number
   outweighs any event, and a snack is ignored, even one that nobody brought. A count, such as "7
   beats after the third gong" or "after the crash", is refused, but "before and after" isn't one.
+  After a sign or "gong", the words "one" to "twelve" are numbers too, except in "two-string". An en
+  dash counts as a minus sign.
 - Comparing at an event is refused for the first of these: a player who is absent or above
   suspicion, two different events, furniture that isn't here, furniture that didn't move, and notes
   that don't give the beat. They give none until all eight stories are heard.

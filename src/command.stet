@@ -118,6 +118,11 @@ const counting_words: List<Text> = [
   "final",
 ]
 
+// The witnesses spell out these counts.
+const number_words: List<Text> = [
+  "one", "two", "three", "four", "five", "six", "seven", "eight", "nine", "ten", "eleven", "twelve",
+]
+
 const everybody_phrases: List<Text> = [
   "everyone", "everybody", "ask all", "to all", "you all", "them all", "all of you",
   "all the players",
@@ -309,17 +314,38 @@ fn parse_pace(words: [Text]) -> Command {
   :pace(people_in(words), snacks.first(), props.first())
 }
 
-// Whether a time is counted from a landmark, as in "7 beats after the third gong".
-fn is_counted(words: [Text]) -> Bool {
-  sentence = words.join(" ").replace("before and after", "around")
-  sentence.words()
-    .any(word => is_direction(word) or counting_words.has(word) or word is "earlier" | "later")
+fn has_digit(word: Str) -> Bool { word.bytes.any(byte => byte.is_digit()) }
+
+fn starts_with_number(words: [Text]) -> Bool {
+  if words is ["two", "string", ..] { return false }
+  words.first() is some(word) and (has_digit(word) or number_words.has(word))
 }
 
-fn parse_compare(words: [Text]) -> Command {
-  if is_counted(words) { return :muddled(:bad_beat) }
+// Whether a time is counted from a landmark, as in "7 beats after the third gong" or "gong 3".
+fn is_counted(words: [Text]) -> Bool {
+  for at, word in words {
+    if word == "gong" and starts_with_number(words[at + 1..]) { return true }
+  }
 
-  numbers = words.filter(word => word.bytes.any(byte => byte.is_digit()))
+  sentence = words.join(" ").replace("before and after", "around")
+  sentence.words().any(word => {
+    is_direction(word)
+      or counting_words.has(word)
+      or word is "earlier" | "later" | "beats" | "strokes" | "past" | "from"
+  })
+}
+
+// Editors and other keyboards have their own plus and minus signs.
+fn has_signed_number(line: [u8]) -> Bool {
+  text = line.utf8_lossy().lower_ascii().replace("two-string", "two string")
+  parts = unicode.split_where(text, c => c is '+' | '-' | '−' | '–' | '＋' | '－')
+  parts[1..].any(part => starts_with_number(words_of(part)))
+}
+
+fn parse_compare(words: [Text], line: [u8]) -> Command {
+  if is_counted(words) or has_signed_number(line) { return :muddled(:bad_beat) }
+
+  numbers = words.filter(word => has_digit(word))
   if numbers.is_empty() {
     things = things_in(words).filter(thing => thing is not :snack(_))
     if things.is_empty() { return :compare(people_in(words), none) }
@@ -395,7 +421,7 @@ pub fn parse(line: [u8], night: Night = :ordinary) -> Command {
     ["quit"] | ["exit"] => :quit
     ["look" | "examine" | "inspect", ..] => parse_look(words[1..])
     ["pace", ..] => parse_pace(words[1..])
-    ["compare" | "parts" | "lay", ..] => parse_compare(words[1..])
+    ["compare" | "parts" | "lay", ..] => parse_compare(words[1..], line)
     ["accuse", ..] => parse_accusation(line)
     _ if night == :hard and words.has("when") => parse_timing(line)
     else => parse_question(listener_first(line))
