@@ -223,4 +223,17 @@ test "a note that compare shows outside a player's part has been explained" {
   expect reply(3, "help").contains("beats 0 and 80")
 }
 
+// Mystery 3 has klepon, and no krupuk.
+test "rice balls are the klepon and rice crackers the krupuk, but rice is the pot" {
+  (line, plain, opening) = each(
+    ("look rice balls", "look klepon", "You try the snacks"),
+    ("pace rice balls ladder", "pace klepon ladder", "Each in turn tiptoes to the klepon"),
+    ("ask sri about the rice ball", "ask sri about the klepon", "Bu Sri: \"You haven't eaten?"),
+    ("look rice crackers", "look krupuk", "Nobody brought krupuk tonight"),
+    ("compare rice crackers", "compare", "They hum their parts"),
+    ("look rice", "look pot", "The rice pot sits upright"),
+  )
+  expect reply(3, line) == reply(3, plain) and reply(3, line).starts_with(opening)
+}
+
 test "the lamp can be looked at" { expect reply(3, "look at the lamp").contains("lamp lights") }
