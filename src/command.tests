@@ -28,6 +28,33 @@ test "sticky rice is a snack, and the rice pot isn't" {
   expect parse("look around") == :map
 }
 
+test "every command reads a thing's other names as it reads its own" (other: Prop, night: Night) {
+  (phrase, name) = each(
+    ("rice ball", "klepon"),
+    ("Green rice balls", "green klepon"),
+    ("rice-balls", "klepon"),
+    ("sticky rice balls", "klepon"),
+    ("rice crackers", "krupuk"),
+    ("sticky rice", "lemper"),
+    ("rice", "pot"),
+  )
+  for opening in [
+    "look at",
+    "pace",
+    "pace sri",
+    "compare",
+    "ask sri about",
+    "what about",
+    "ask sri when",
+    "accuse sri of taking",
+  ] {
+    for things in ["the X", "X {other.name}", "{other.name} X", "X X", "X satay", "X rice"] {
+      line = "{opening} {things}"
+      expect parse(line.replace("X", phrase), night) == parse(line.replace("X", name), night)
+    }
+  }
+}
+
 test "an errand has at most one snack and one piece of furniture" {
   expect parse("pace Sri to the klepon and then the stool") == :pace([:sri], :klepon, :stool)
   expect parse("pace ladder") == :pace([], none, :ladder)
