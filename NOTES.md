@@ -60,6 +60,7 @@ None.
 - A player can be named by their instrument, and "the gong" is Karto's unless it's the kettle,
   hanging or small one. An instrument that tells the time, as in "after the third gong", names
   nobody.
+- "Sticky rice" is the lemper, but "sticky rice balls" are the klepon.
 - A question goes to the name that opens it, or else to one that closes it after a comma, or else to
   the first name before any "about".
 - A question that names nobody goes to whoever spoke last, and at first to the puppeteer. A timing

@@ -190,6 +190,26 @@ fn thing_named(word: Str) -> Topic? {
   thing_alias(word)
 }
 
+// Rice is the pot, unless it's part of a snack's name. "Sticky rice balls" are rice balls.
+fn thing_at(words: [Text], at: Int) -> Topic? {
+  match words[at..] {
+    ["rice", "ball" | "balls", ..] => :snack(:klepon)
+    ["rice", "crackers", ..] => none  // The next word names them.
+    ["sticky", "rice", "ball" | "balls" | "crackers", ..] => none
+    ["rice", ..] if words[..at] is [.., "sticky"] => none
+    else => thing_named(words[at])
+  }
+}
+
+fn things_in(words: [Text]) -> List<Topic> {
+  var things = List<Topic>()
+  for at in 0..words.size {
+    if thing_at(words, at) is some(thing) { things.push(thing) }
+  }
+
+  things
+}
+
 fn people_in(words: [Text]) -> List<Person> {
   var people = List<Person>()
   for at in 0..words.size {
@@ -206,7 +226,7 @@ fn has_phrase(words: [Text], phrases: [Text]) -> Bool {
 
 // A thing that's named outweighs a general subject, as in "how fast did the ladder fall".
 fn topic_in(words: [Text]) -> Topic? {
-  if words.filter_map(word => thing_named(word)).first() is some(thing) { return thing }
+  if things_in(words).first() is some(thing) { return thing }
   if words.filter_map(word => subject(word)).first() is some(topic) { return topic }
   if has_phrase(words, ["do it", "did it", "it you"]) { return :guilt }
   none
@@ -240,13 +260,6 @@ fn parse_question(words: [Text]) -> Command {
   if who is none { return :muddled(:not_understood) }
 
   :ask(who, if words.all(word => is_greeting(word)) { :story } else { :unknown })
-}
-
-// Lists the things that may name events, and takes no snack for the rice pot. Whether they're one
-// event depends on which of them threw the pot.
-fn things_in(words: [Text]) -> List<Topic> {
-  sentence = words.join(" ").replace("sticky rice", "lemper").replace("rice ball", "klepon ")
-  sentence.words().filter_map(word => thing_named(word))
 }
 
 // Returns how many words at the start of a clause address somebody, as in "ask the gong when".
@@ -301,10 +314,10 @@ fn parse_look(words: [Text]) -> Command {
 
 fn parse_pace(words: [Text]) -> Command {
   var snacks = List<Snack>(), props = List<Prop>()
-  for word in words {
-    match thing_named(word) {
-      some(:snack(snack)) => snacks.push_unique(snack)
-      some(:prop(prop)) => props.push_unique(prop)
+  for thing in things_in(words) {
+    match thing {
+      :snack(snack) => snacks.push_unique(snack)
+      :prop(prop) => props.push_unique(prop)
       else => {}
     }
   }
