@@ -195,6 +195,13 @@ spec fn is_decisive(typed: Command, mystery: Mystery) -> Bool {
   typed is :give_up | :quit or (typed is :accuse(person) and is_suspect(person, mystery))
 }
 
+// The question is put to a suspect, about just one event, which happened tonight.
+spec fn has_timing_answer(person: Person, things: [Topic], mystery: Mystery) -> Bool {
+  is_suspect(person, mystery) and any happening in mystery.accident.happenings {
+    interview.events_among(mystery, things) == [happening.event]
+  }
+}
+
 fn Game.obey(edit self, typed: Command) -> Text {
   require not @is_over()
   claim (@inquest.outcome == :solved) == (typed == :accuse(@mystery.culprit().person))
@@ -218,6 +225,12 @@ fn Game.obey(edit self, typed: Command) -> Text {
 
   // Comparing uses nothing up, and leaves the notes as they were.
   claim if typed is :compare(_, _) | :compare_when(_, _) { identical(self, old self) }
+
+  // An accusation, or a timing question that has no answer, leaves the notes as they were.
+  claim if typed is :accuse(_)
+      or (typed is :ask_when(who, things) and not has_timing_answer(who, things, @mystery)) {
+    @notebook == old @notebook
+  }
 
   // Only asking for a hint counts as one.
   claim @notebook.has_had_hint == (old @notebook.has_had_hint or typed == :hint)
