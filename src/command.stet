@@ -141,7 +141,7 @@ fn separates_words(c: Char) -> Bool {
     and (unicode.is_punctuation_or_symbol(c)
       or c.is_space()
       or unicode.category(c) is :control | :format
-      or unicode.is_default_ignorable(c))
+      or (unicode.is_default_ignorable(c) and not unicode.is_letter(c)))
 }
 
 // Unlike words_of, this keeps the letters of every alphabet.

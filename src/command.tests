@@ -191,6 +191,11 @@ test "in any alphabet, a word stops an accusation before its charge, and punctua
   }
 }
 
+test "even an invisible letter, such as a Hangul filler, stops an accusation" {
+  expect parse("accuse {each("\u{115f}", "\u{1160}", "\u{3164}", "\u{ffa0}")} sri")
+    == :muddled(:bad_accusation)
+}
+
 test "an accent or a byte that isn't text is part of a word, and a space or an emoji isn't" {
   expect parse(each("accuse sri\u{301}", "accuse sri forêt")) == :muddled(:bad_accusation)
   expect parse(concat(["accuse ", [u8(0xed), 0xe5], " sri"])) == :muddled(:bad_accusation)
