@@ -43,3 +43,16 @@ grep -q '^SOLVED, with no hints' game
 grep -q '^The plank flung the rice pot on beat 53\.$' game
 "$PROGRAM" --seed 3 --hard < moves > game
 grep -q "^Your notes don't give that beat yet" game
+
+# A megabyte of foreign words, signs or clauses is refused for free.
+repeated() { head -c 200000 /dev/zero | tr '\0' x | sed "s/x/$1/g"; }
+{
+  printf 'accuse %s sri\n' "$(repeated 'не ')"
+  printf 'compare %s - 5\n' "$(repeated '- sri')"
+  printf 'when crash%s\n' "$(repeated ', gong')"
+  printf '%s\n' notes 'accuse ratna'
+} > moves
+"$PROGRAM" --seed 3 --hard < moves > game
+for reply in 'Name just one player' 'Give one beat' 'Name one suspect' 'Three questions left' SOLVED; do
+  grep -q "^$reply" game
+done
