@@ -19,6 +19,9 @@ None.
     are the very ones that its number gives.
 12. Comparing never uses up a question, an accusation or a hint, and leaves my notes as they were.
 13. The last hint never favors one of several beats that my notes allow.
+14. A refused line costs me no question or accusation, and leaves my notes as they were.
+15. Every suspect can be asked and accused by name, or by the cast list's words for their
+    instrument.
 
 ## Other rules
 - On an ordinary night one wrong accusation is forgiven, and the second ends the game. On a hard
@@ -51,11 +54,8 @@ None.
 - Comparing at an event is refused for the first of these: a player who is absent or above
   suspicion, two different events, furniture that isn't here, furniture that didn't move, and notes
   that don't give the beat. They give none until all eight stories are heard.
-- An accusation begins with one player's name, and may go on to a charge, as in "accuse Sri of
-  taking the satay". It's refused if it has a second name. So it is if a word before the charge is
-  unknown, in any alphabet, or describes only another player's instrument, as "gongs" does beside
-  Ratna. Bytes that aren't text count as a word, and symbols don't. The "of" in "the rack of small
-  gongs" starts no charge.
+- In an accusation, "gongs" may describe Karto's, Sri's, Joko's or Dimas's instrument, and the "of"
+  in "the rack of small gongs" starts no charge. Bytes that aren't text count as an unknown word.
 - Accusing somebody who is absent, above suspicion or already cleared costs nothing.
 - A player can be named by their instrument, and "the gong" is Karto's unless it's the kettle,
   hanging or small one. An instrument that tells the time, as in "after the third gong", names
@@ -80,7 +80,7 @@ None.
   time itself.
 - Any question with the word "when" is a timing question. It's refused unless it names one player
   and one event. The pot and the furniture that threw it are one event. A snack is no event, even
-  "sticky rice" or "rice balls". A command with "when" in it, such as an accusation, stays a
+  "sticky rice" or "rice balls". A line that begins with a command, such as an accusation, stays a
   command.
 - A line opens by addressing an instrument if only greetings and names come before it, and either it
   is asked or greeted, or punctuation or the question itself comes next. "The gong rang when..."

@@ -55,6 +55,38 @@ scared when the ladder fell?" uses one up. A question without it never is, so "w
 ladder fall, Sri?" only gets her story, or the name of the witness. "When did the pot land, Sri?" is
 answered about the throw: for the landing, ask about the crash.
 
+If your questions run out with several beats left, the last hint has you `compare` at each of them.
+Try them all, since a wrong beat can single out an innocent player.
+
+## How your words are read
+The game goes by a few simple rules, and doesn't understand sentences. A refused line costs nothing.
+
+**Accusing.** Name one player, by name or by the cast list's words for their instrument. You may go
+on to a charge, which begins at "of", "for", "who", "because", "with", "at" or "on", or at a thing
+such as the satay. Before it, an unknown word in any alphabet is refused, and so is one that
+describes only another player's instrument, as in `accuse the small kettle gongs`. Punctuation and
+emoji are ignored.
+- **The charge isn't weighed,** except that a second player in it is refused. So `accuse sri on
+  second thought no` accuses Sri, and `accuse the gong player who delivers parcels` accuses Karto.
+
+**Timing questions.** One that has the word "accuse", "compare" or "pace" is only told to put the
+command first. An instrument names its player only if "player" comes next, or the line opens by
+addressing it, as in `ask the gong when the crash came` or "Gong, when did the crash come?"
+- So "When did the crash come, gong?" and "Now ask the gong when the crash came" name nobody.
+- A player's own name counts anywhere, so "When did Sri hear the crash?" is put to her.
+- Only those three words are looked for, so "Now I blame Sri for when the ladder fell" uses a
+  question.
+
+**Comparing.** Give a beat's own number, or an event. A count is refused: a plus or minus sign
+before a number, a number straight after "gong", or a word such as "beats", "strokes", "past",
+"from", "after" or "third".
+- That refuses some good lines too, such as `compare sri - 37`. For Karto at beat 3, type `compare
+  gong at 3`.
+- Any other number in figures is taken for the beat, so `compare crash plus 2` shows beat 2.
+
+**Rice.** "Rice ball" and "rice balls" are the klepon, "rice crackers" the krupuk, and "sticky rice"
+the lemper. Any other "rice" is the pot, even in "rice cracker" or "rice cakes".
+
 ## What's proved
 The proofs are about the mystery, your notes and the outcome, as the game holds them. Three jobs are
 only tested, for every rule below:
@@ -77,7 +109,7 @@ Of a hard night:
 - No statement is tied to the music. Each is timed from the event that caused it, the sandal from
   the crash, and the gecko from the first fall.
 - Your notes never hold more than three timing answers, and each is true, whoever gave it. Only a
-  timing question adds one, and none is struck out. Which timing questions are free is only tested.
+  timing question adds one, and none is struck out. That a repeat is free is only tested.
 - The hints search for the bump's beat by the hall, the stories and your answers alone. The search
   keeps just the beats that fit those, with every event inside the piece. The true one is always
   among them.
@@ -110,8 +142,9 @@ Of a game:
 - Only accusing one of tonight's suspects, giving up or quitting can use up an accusation or end the
   game. Only `hint` counts as a hint.
 - The mystery never changes during a game.
-- A line that can't be read as a command or a question changes nothing. For a timing question that
-  names no event, or two, that's only tested.
+- A line that can't be read as a command or a question changes nothing. An accusation leaves your
+  notes as they were, and so does a timing question, unless it's put to a suspect about just one
+  event that happened tonight.
 
 ## What's checked every time a mystery is dealt
 An evening that fails is thrown away. It's proved that every mystery, the spare included, meets
@@ -143,15 +176,15 @@ these rules, so a check that's loosened or skipped fails the proof.
   nights with only two suspects, some of which fail it.
 - That a hard night's words are true. The test detective puts every timing question to every suspect
   (100 seeds), follows the hints to the beat and checks the ending (300 seeds), and checks the beats
-  that the hints list after random questions.
+  that the hints list after random questions, and that the last hint favors none of them.
 - That nothing else gives the time away: the stories, looks, notes and hints read the same if the
   whole accident is moved to another beat.
 - That the statements' words give the true beats and causes.
 - That a seed always gives the same mystery, and that each suspect is as likely to be guilty.
-- Reading what you type. The game's own words for players and times are typed back to it, and
-  accusations are tried with unknown words in them. It goes by the words that it knows, so an
-  unusual line can be misread, and that can cost a timing question or an accusation. REVIEWS.md has
-  examples.
+- Reading what you type. The game's own words for players, snacks and times are typed back to it.
+  Accusations are tried with unknown words in many alphabets, and with each word for each
+  instrument. An unusual line can still be misread, and that can cost a timing question or an
+  accusation, as "How your words are read" shows.
 - That no line crashes the game, the prompt and the exit code.
 
 Most of the jokes and descriptions are checked by nothing.
