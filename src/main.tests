@@ -62,7 +62,8 @@ test "the prompt is shown on a terminal, and nowhere else" with scenarios {
 
 test "a seed has to be a whole number that isn't negative" with scenarios {
   with_game(() => {
-    expect run_command("--seed {each("rice", "-1")}").exit_code == 2
+    run = run_command("--seed {each("rice", "-1")}")
+    expect run.exit_code == 2 and run.stdout == "" and run.stderr.contains("--seed")
     expect run_command("--help").stdout.contains("--seed")
   })
 }
