@@ -232,3 +232,265 @@ test "the wording of a hard night's answers to lines that are easy to misread" {
     """
   expect replayed(Game(3, :hard), transcript) == transcript
 }
+
+test "the wording of a game that's won with every hint" {
+  transcript = """
+    > hint
+    Everybody heard something, and you haven't yet asked Karto, Sri, Joko,
+    Ratna, Harjo, Wulan, Tari and Darmo. Try: ask karto
+
+    > ask karto
+    Mbah Karto lets the question ring until it has quite died away.
+    "There was a swish, and a smack like a scolding. The broom toppled on the
+    same beat as the suling's fourth note following the second big gong. It was
+    the ladder that knocked it."
+
+    > ask sri
+    Bu Sri answers as if counting out your change.
+    "There was a clang, and it wasn't in any tuning that we use. The bucket
+    overturned two beats before the ladder came down. Nothing fell on it.
+    Somebody bumped it, on the way back from the snacks: it has a fresh smear of
+    chili oil."
+
+    > ask joko
+    Mas Joko taps it through on his knee first, to be sure.
+    "There was a clonk, and then three smaller clonks, one for each leg. The
+    stool went over seven beats after the ladder came down. It was the broom
+    that knocked it."
+
+    > ask ratna
+    Mbak Ratna reports it like the end of a night shift.
+    "There was one soft slap, well after we thought it was all over. The sandal
+    landed three beats after the crash came."
+
+    > ask harjo
+    Pak Harjo looks about for a blackboard, and manages without.
+    "There was a long bamboo rattle, rather like a bad angklung. The ladder came
+    down on the same beat as the rebab's first note following the second big
+    gong. It was the bucket that knocked it."
+
+    > ask wulan
+    Mbak Wulan measures it out between finger and thumb.
+    "I heard the gecko in the rafters. He often sits in with us. The gecko
+    called four beats after the siter's third note following the first big
+    gong."
+
+    > ask tari
+    Bu Tari plays the whole passage on the drumhead with one finger.
+    "That was the rice pot, coming down in forty enamel plates. The crash came
+    on the same beat as the third big gong."
+
+    > ask darmo
+    Ki Darmo answers in the voice that he keeps for wronged kings.
+    "There was a twang, and then my hero was upstaged by his supper. The plank
+    flung the rice pot four beats before the crash came. It was the stool that
+    knocked it."
+
+    > hint
+    Never mind who was resting at the crash: by then it was all up to the
+    furniture. Find the one thing in your notes that was bumped by hand, and
+    look for a snack to match its smear.
+
+    > hint
+    The errand was to the tempeh, and home by way of the bucket. To find its
+    beat, follow the bucket through your notes until you reach a gong or a note,
+    and count from there.
+
+    > hint
+      The rebab's first note following the second big gong is beat 33.
+      Harjo:  The ladder came down on the same beat as the rebab's first note
+              following the second big gong. That's beat 33.
+      Sri:    The bucket overturned two beats before the ladder came down.
+              That's beat 31.
+
+    Only one player HAD what the errand NEEDS, both before and after. Try:
+      pace tempeh bucket
+      compare 31
+
+    > accuse wulan
+    You name Mbak Wulan. There is a rest of exactly four beats, which the whole
+    troupe observes perfectly.
+
+    Mbak Wulan: "I measured it twice. I just cut one corner."
+
+    HOW IT HAPPENED
+
+    beat   watch
+      25    0.0s  Wulan plays a lovely note, smells food, and is gone before it
+                  fades.
+      26    1.4s  Tiptoe: 6 paces to the tempeh.
+      27    2.8s  Tiptoe: 3 paces to the tempeh.
+      28    4.2s  Wulan draws a slice from the very bottom of the tempeh.
+      29    5.6s  The gecko, who can see all this from the rafters, remarks:
+                  "Tokek."
+      30    7.0s  Wulan starts back, with eyes shut for joy.
+      31    8.4s  BUMP. Wulan meets the bucket, and tries to steady it with a
+                  hand covered in chili oil. The bucket overturns, and sets out
+                  across the floor on its rim.
+      32    9.8s  GONG, the second. Scurry: 7 paces to the siter. Bu Tari pushes
+                  the tempo.
+      33   10.9s  The bucket wobbles to a halt, almost, and nudges the ladder.
+                  The ladder comes down the wall rung by rung, like a guest of
+                  honor.
+      34   12.0s  Scurry: 2 paces to the siter.
+      35   13.1s  Wulan sits down, the picture of concentration.
+      36   14.2s  The ladder's top rung finds the broom. The broom topples at
+                  last, with the air of a lifelong ambition.
+      37   15.3s  The broom bounces, and slides on.
+      38   16.4s  Wulan comes in on the siter, dead on time, having just
+                  swallowed.
+      39   17.5s  Thung.
+      40   18.6s  The broom's handle raps the stool. The stool thinks it over on
+                  two legs, then on one, and goes over. Bu Tari pushes the
+                  tempo.
+      41   19.4s  The stool rolls in a half circle, looking for somebody to
+                  blame.
+      42   20.2s  Dlang.
+      43   21.0s  Thung.
+      44   21.8s  The stool's last leg kicks the plank. The plank discovers that
+                  it has been a catapult all along. On it are Ki Darmo's sandal
+                  and the RICE POT, which sails past the lamp, three times the
+                  size of the hero, and with better posture.
+      45   22.6s  Hero and ogre both pause to look up.
+      46   23.4s  Dlang.
+      47   24.2s  Thung.
+      48   25.0s  GONG, the third. CRASH. The rice pot comes down in forty
+                  enamel plates. The band plays on. Bu Tari pushes the tempo.
+      49   25.6s  One plate goes round, and round, and round.
+      50   26.2s  Dlang.
+      51   26.8s  The sandal, which went higher, lands on the ogre king. It is a
+                  clean win.
+
+    HOW IT'S PROVED
+
+    It began with the bucket, and the chili oil on that came from the tempeh. As
+    for when:
+
+      The rebab's first note following the second big gong is beat 33.
+      Harjo:  The ladder came down on the same beat as the rebab's first note
+              following the second big gong. That's beat 33.
+      Sri:    The bucket overturned two beats before the ladder came down.
+              That's beat 31.
+
+      Karto   needed 4.9s to get back, and had 1.4s.
+      Sri     needed 3.6s to get back, and had 1.4s.
+      Joko    needed 4.1s to get there, and had 1.4s.
+      Ratna   needed 3.0s to get back, and had 2.5s. One gong earlier, at the
+              slower tempo, it could have been done.
+      Harjo   was playing on that very beat.
+      Wulan   needed 7.0s to get there and 4.5s to get back, and had 8.4s and
+              8.0s. One gong later, the drum would have made it impossible.
+
+    Mbak Wulan is sentenced to wash forty plates, and everybody helps. The rice
+    is still warm, so they eat it. Ki Darmo is later seen at the lamp with a
+    scrap of leather, carving a small, round puppet with a lid.
+
+    SOLVED. You came in a little late, but you were there for the gong.
+    """
+  expect replayed(Game(12), transcript) == transcript
+}
+
+test "the wording of a game that's lost by two mistakes" {
+  transcript = """
+    > accuse sri
+    The troupe, who can all count, put their heads together and run the passage
+    again. It can't be done: Bu Sri needed 5.8s to get there, and had 1.6s. You
+    apologize, and fetch a glass of tea.
+
+    You may accuse once more.
+
+    > accuse sri
+    Bu Sri has been cleared, and is still drinking the tea.
+
+    > accuse joko
+    The troupe, who can all count, put their heads together and run the passage
+    again. It can't be done: Mas Joko needed 2.0s to get back, and had 1.6s. You
+    apologize, and fetch a glass of tea.
+
+    Mbah Karto can bear it no longer, and raises a hand.
+
+    Mbah Karto: "Sixty years I have sat through that rest, wondering what it was
+    for."
+
+    HOW IT HAPPENED
+
+    beat   watch
+      32    0.0s  GONG, the second. Karto plays a lovely note, smells food, and
+                  is gone before it fades. Bu Tari pushes the tempo.
+      33    1.1s  Tiptoe: 4 paces to the lemper.
+      34    2.2s  Tiptoe: 2 paces to the lemper.
+      35    3.3s  Tiptoe: 1 pace to the lemper.
+      36    4.4s  Karto starts unpinning a lemper.
+      37    5.5s  Bliss.
+      38    6.6s  Chewing, strictly in time.
+      39    7.7s  One more can't hurt.
+      40    8.8s  Karto starts back, with eyes shut for joy. Bu Tari pushes the
+                  tempo.
+      41    9.6s  Tiptoe: 2 paces to disaster.
+      42   10.4s  BUMP. Karto meets the ladder, and tries to steady it with a
+                  hand covered in sticky rice. The ladder comes down the wall
+                  rung by rung, like a guest of honor.
+      43   11.2s  Scurry: 5 paces to the gong.
+      44   12.0s  Scurry: 4 paces to the gong.
+      45   12.8s  Scurry: 3 paces to the gong.
+      46   13.6s  The ladder's top rung finds the bicycle. The bicycle sets off
+                  with nobody aboard, ringing once to be polite.
+      47   14.4s  Scurry: 1 pace to the gong.
+      48   15.2s  GONG, the third. Karto sits down, the picture of
+                  concentration. Karto comes in on the gong, dead on time,
+                  having just swallowed. Bu Tari pushes the tempo.
+      49   15.9s  The gecko, who can see all this from the rafters, remarks:
+                  "Tokek."
+      50   16.6s  The bicycle parks itself in the stool. The stool thinks it
+                  over on two legs, then on one, and goes over.
+      51   17.3s  The stool rolls in a half circle, looking for somebody to
+                  blame.
+      52   18.0s  Dhung.
+      53   18.7s  Tak.
+      54   19.4s  The stool's last leg kicks the parasol. The parasol springs
+                  open, and cartwheels away in gold fringe.
+      55   20.1s  The parasol does a little of the peacock dance.
+      56   20.8s  Dhung. Bu Tari pushes the tempo.
+      57   21.3s  One spoke of the parasol hooks the deckchair. The deckchair
+                  snaps shut like a crocodile. On it are Ki Darmo's sandal and
+                  the RICE POT, which sails past the lamp, three times the size
+                  of the hero, and with better posture.
+      58   21.8s  Hero and ogre both pause to look up.
+      59   22.3s  Thung.
+      60   22.8s  Dhung.
+      61   23.3s  CRASH. The rice pot comes down in forty enamel plates. The
+                  band plays on.
+      62   23.8s  One plate goes round, and round, and round.
+      63   24.3s  Thung.
+      64   24.8s  GONG, the fourth. The sandal, which went higher, lands on the
+                  ogre king. It is a clean win. Bu Tari pushes the tempo.
+
+    HOW IT'S PROVED
+
+    It began with the ladder, and the sticky rice on that came from the lemper.
+    As for when:
+
+      The siter's first note following the third big gong is beat 57.
+      Sri:    The gecko called eight beats before the siter's first note
+              following the third big gong. That's beat 49.
+      Harjo:  The ladder came down seven beats before the gecko called. That's
+              beat 42.
+
+      Sri     needed 5.8s to get there, and had 1.6s.
+      Joko    needed 2.0s to get back, and had 1.6s. One gong earlier, at the
+              slower tempo, it could have been done.
+      Harjo   needed 10.9s to get there, and had 9.3s.
+      Endang  needed 3.5s to get back, and had 2.4s. One gong earlier, at the
+              slower tempo, it could have been done.
+      Wulan   needed 6.0s to get there, and had 0.8s.
+      Karto   needed 8.1s to get there and 4.2s to get back, and had 10.4s and
+              4.8s. One gong later, the drum would have made it impossible.
+
+    Mbah Karto is sentenced to wash forty plates, and everybody helps. The rice
+    is still warm, so they eat it. Ki Darmo is later seen at the lamp with a
+    scrap of leather, carving a small, round puppet with a lid.
+
+    NOT SOLVED, this time. There's another rehearsal next Thursday.
+    """
+  expect replayed(Game(25), transcript) == transcript
+}
