@@ -494,3 +494,266 @@ test "the wording of a game that's lost by two mistakes" {
     """
   expect replayed(Game(25), transcript) == transcript
 }
+
+test "the wording of a game that's given up, on the largest seed" {
+  transcript = """
+    > give up
+    Dik Dimas can bear it no longer, and raises a hand.
+
+    Dik Dimas: "I'd only had two dinners."
+
+    HOW IT HAPPENED
+
+    beat   watch
+      18    0.0s  Dimas plays a lovely note, smells food, and is gone before it
+                  fades.
+      19    1.8s  Tiptoe: 1 pace to the martabak.
+      20    3.6s  Dimas attacks the string on the martabak.
+      21    5.4s  One more can't hurt.
+      22    7.2s  Dimas starts back, with eyes shut for joy. The gecko, who can
+                  see all this from the rafters, remarks: "Tokek."
+      23    9.0s  Tiptoe: 9 paces to disaster.
+      24   10.8s  Tiptoe: 4 paces to disaster. Bu Tari pushes the tempo.
+      25   12.3s  BUMP. Dimas meets the ladder, and tries to steady it with a
+                  hand covered in melted chocolate. The ladder comes down the
+                  wall rung by rung, like a guest of honor.
+      26   13.8s  Scurry: 5 paces to the bonang.
+      27   15.3s  Scurry: 1 pace to the bonang.
+      28   16.8s  Dimas sits down, the picture of concentration. Dimas comes in
+                  on the bonang, dead on time, having just swallowed.
+      29   18.3s  The ladder's top rung finds the mat. The mat bursts its string
+                  and unrolls, as if for royalty.
+      30   19.8s  There turns out to be more mat.
+      31   21.3s  Thung.
+      32   22.8s  GONG, the second. The very last inch of the mat slaps the
+                  stool. The stool thinks it over on two legs, then on one, and
+                  goes over. Bu Tari pushes the tempo.
+      33   24.0s  The stool rolls in a half circle, looking for somebody to
+                  blame.
+      34   25.2s  Dlang.
+      35   26.4s  The stool's last leg kicks the bucket. The bucket overturns,
+                  and sets out across the floor on its rim.
+      36   27.6s  Woing, woing, woing, says the bucket.
+      37   28.8s  Tak.
+      38   30.0s  The bucket wobbles to a halt, almost, and nudges the plank.
+                  The plank discovers that it has been a catapult all along. On
+                  it are Ki Darmo's sandal and the RICE POT, which sails past
+                  the lamp, three times the size of the hero, and with better
+                  posture.
+      39   31.2s  Hero and ogre both pause to look up.
+      40   32.4s  Dhung. Bu Tari pushes the tempo.
+      41   33.3s  CRASH. The rice pot comes down in forty enamel plates. The
+                  band plays on.
+      42   34.2s  One plate goes round, and round, and round.
+      43   35.1s  The sandal, which went higher, lands on the ogre king. It is a
+                  clean win.
+
+    HOW IT'S PROVED
+
+    It began with the ladder, and the melted chocolate on that came from the
+    martabak. As for when:
+
+      The kempul's first note following the first big gong is beat 22.
+      Karto:  The gecko called on the same beat as the kempul's first note
+              following the first big gong. That's beat 22.
+      Joko:   The ladder came down three beats after the gecko called. That's
+              beat 25.
+
+      Karto   needed 19.5s to get there, and had 15.9s. One gong earlier, at the
+              slower tempo, it could have been done.
+      Sri     needed 7.7s to get there, and had 1.5s.
+      Joko    needed 9.2s to get there, and had 5.1s.
+      Endang  was playing on that very beat.
+      Wulan   needed 12.0s to get there, and had 10.5s. One gong earlier, at the
+              slower tempo, it could have been done.
+      Dimas   needed 9.2s to get there and 3.2s to get back, and had 12.3s and
+              4.5s. One gong later, the drum would have made it impossible.
+
+    Dik Dimas is sentenced to wash forty plates, and everybody helps. The rice
+    is still warm, so they eat it. Ki Darmo is later seen at the lamp with a
+    scrap of leather, carving a small, round puppet with a lid.
+
+    NOT SOLVED, this time. There's another rehearsal next Thursday.
+    """
+  expect replayed(Game(18446744073709551615), transcript) == transcript
+}
+
+test "the wording of a hard night's help, stories, hints and ending" {
+  transcript = """
+    > help
+    Find what fell first, on which beat, and which snack was taken. Only one
+    player could have got there and back between two of their own notes.
+    Everybody tells the truth.
+
+      ask sri                 hear what she noticed
+      ask sri about ladder    or about her part, the tempo, a snack, a player...
+      look stool              examine furniture or snacks
+      map                     see the hall, in paces
+      tempo                   time the drummer's beats with your watch
+      pace satay stool        time that errand for everybody
+      pace sri satay stool    walk it with one player, leg by leg
+      compare                 lay the parts side by side
+      compare 37              see how long each was free before and after beat 37
+      compare crash           the same at an event, once your notes give its beat
+      accuse sri              name the culprit (a mistake ends the game)
+      who, notes, hint, help, give up, quit
+
+    Whole questions work too, as in: Joko, what did you hear?
+
+    The battle music is 80 beats long. The big gong falls on beats 16, 32, 48,
+    64 and 80, and each player repeats the same part from gong to gong. But the
+    drummer kept speeding up, so the same rest was shorter every time it came
+    round. Everybody also plays on beats 0 and 80, to open and close the piece.
+    Beat 0 isn't counted as a gong.
+
+    Tonight nobody was counting from the gong, but each suspect remembers where
+    every noise fell among their own notes. There's time for three questions
+    about that, such as: ask sri when the crash came. You may accuse only once.
+
+    Any question with the word "when" is a timing question. It has to name one
+    suspect and one event: a piece of furniture, the crash, the sandal, the
+    gecko, or the pot, which means its throw. Only a new answer about the time
+    uses up one of your three. Asking the same player about the same event again
+    is free, and so are the stories, so hear those first.
+
+    > ask karto
+    Mbah Karto lets the question ring until it has quite died away.
+    "There was one small, hopeful ring of a bell. The bicycle set off. Nothing
+    fell on it. Somebody bumped it, on the way back from the snacks: it has a
+    fresh smear of chili oil."
+
+    > ask sri
+    Bu Sri answers as if counting out your change.
+    "There was one soft slap, well after we thought it was all over. The sandal
+    landed two beats after the crash came."
+
+    > ask joko
+    Mas Joko taps it through on his knee first, to be sure.
+    "I heard the gecko in the rafters. He often sits in with us. The gecko
+    called seven beats after the bicycle set off."
+
+    > ask harjo
+    Pak Harjo looks about for a blackboard, and manages without.
+    "There was a swish, and a smack like a scolding. The broom toppled three
+    beats after the ladder came down. It was the ladder that knocked it."
+
+    > ask endang
+    Bu Endang assures you that this won't take long, and won't hurt.
+    "There was a long bamboo rattle, rather like a bad angklung. The ladder came
+    down three beats after the bicycle set off. It was the bicycle that knocked
+    it."
+
+    > ask dimas
+    Dik Dimas puts his hand up, and then remembers that he needn't.
+    "There was a clonk, and then three smaller clonks, one for each leg. The
+    stool went over three beats after the broom toppled. It was the broom that
+    knocked it."
+
+    > ask tari
+    Bu Tari plays the whole passage on the drumhead with one finger.
+    "That was the rice pot, coming down in forty enamel plates. The crash came
+    three beats after the deckchair flung the rice pot."
+
+    > ask darmo
+    Ki Darmo answers in the voice that he keeps for wronged kings.
+    "There was a snap, and then I had a character I hadn't carved. The deckchair
+    flung the rice pot two beats after the stool went over. It was the stool
+    that knocked it."
+
+    > hint
+    Never mind who was resting at the crash: by then it was all up to the
+    furniture. Find the one thing in your notes that was bumped by hand, and
+    look for a snack to match its smear.
+
+    > hint
+    The errand was to the tempeh, and home by way of the bicycle. To find its
+    beat, count from the bicycle to each other event in your notes. An answer
+    about when any of them came is then a clue to the bump too.
+
+    > hint
+    Your notes still allow more than one beat for the bump.
+    Try: ask sri when the bicycle set off
+
+    > accuse karto
+    The troupe, who can all count, put their heads together and run the passage
+    again. It can't be done: Mbah Karto needed 15.9s to get there, and had 4.8s.
+    You apologize, and fetch a glass of tea.
+
+    Dik Dimas can bear it no longer, and raises a hand.
+
+    Dik Dimas: "I'd only had two dinners."
+
+    HOW IT HAPPENED
+
+    beat   watch
+      12    0.0s  Dimas plays a lovely note, smells food, and is gone before it
+                  fades.
+      13    1.9s  Tiptoe: 1 pace to the tempeh.
+      14    3.8s  Dimas draws a slice from the very bottom of the tempeh.
+      15    5.7s  One more can't hurt.
+      16    7.6s  GONG, the first. Dimas starts back, with eyes shut for joy. Bu
+                  Tari pushes the tempo.
+      17    9.2s  Tiptoe: 8 paces to disaster.
+      18   10.8s  Tiptoe: 4 paces to disaster.
+      19   12.4s  BUMP. Dimas meets the bicycle, and tries to steady it with a
+                  hand covered in chili oil. The bicycle sets off with nobody
+                  aboard, ringing once to be polite.
+      20   14.0s  Scurry: 5 paces to the bonang.
+      21   15.6s  Scurry: 1 pace to the bonang.
+      22   17.2s  Dimas sits down, the picture of concentration. Dimas comes in
+                  on the bonang, dead on time, having just swallowed. The
+                  bicycle parks itself in the ladder. The ladder comes down the
+                  wall rung by rung, like a guest of honor.
+      23   18.8s  The ladder is long, and some of it is still arriving.
+      24   20.4s  Dhung. Bu Tari pushes the tempo.
+      25   21.7s  The ladder's top rung finds the broom. The broom topples at
+                  last, with the air of a lifelong ambition.
+      26   23.0s  The gecko, who can see all this from the rafters, remarks:
+                  "Tokek."
+      27   24.3s  Thung.
+      28   25.6s  The broom's handle raps the stool. The stool thinks it over on
+                  two legs, then on one, and goes over.
+      29   26.9s  The stool rolls in a half circle, looking for somebody to
+                  blame.
+      30   28.2s  The stool's last leg kicks the deckchair. The deckchair snaps
+                  shut like a crocodile. On it are Ki Darmo's sandal and the
+                  RICE POT, which sails past the lamp, three times the size of
+                  the hero, and with better posture.
+      31   29.5s  Hero and ogre both pause to look up.
+      32   30.8s  GONG, the second. Dhung. Bu Tari pushes the tempo.
+      33   31.9s  CRASH. The rice pot comes down in forty enamel plates. The
+                  band plays on.
+      34   33.0s  One plate goes round, and round, and round.
+      35   34.1s  The sandal, which went higher, lands on the ogre king. It is a
+                  clean win.
+
+    HOW IT'S PROVED
+
+    It began with the bicycle, and the chili oil on that came from the tempeh.
+    As for when:
+
+      The stories allow a bump on any beat from 0 to 64.
+      Ask Sri when the bicycle set off, on the same beat as the bump.
+      Sri:    The bicycle set off after the first big gong, and before my next
+              note. That leaves beats 17, 18, 19, 20, 21, 22 and 23.
+      Ask Endang when the bicycle set off, on the same beat as the bump.
+      Endang: The bicycle set off after my second note following the first big
+              gong, and before my next note. That leaves beat 19.
+
+      Karto   needed 15.9s to get there, and had 4.8s.
+      Sri     needed 6.5s to get there, and had 4.8s. One gong earlier, at the
+              slower tempo, it could have been done.
+      Joko    needed 10.5s to get there, and had 8.6s.
+      Harjo   was playing on that very beat.
+      Endang  needed 9.5s to get there, and had 1.6s.
+      Dimas   needed 8.1s to get there and 3.6s to get back, and had 12.4s and
+              4.8s. One gong later, the drum would have made it impossible.
+
+    Dik Dimas is sentenced to wash forty plates, and everybody helps. The rice
+    is still warm, so they eat it. Ki Darmo is later seen at the lamp with a
+    scrap of leather, carving a small, round puppet with a lid.
+
+    NOT SOLVED, this time. There's another rehearsal next Thursday.
+    """
+  expect replayed(Game(33, :hard), transcript) == transcript
+}
