@@ -4,22 +4,9 @@ import unicode
 import ./music { Beat }
 import ./night { Night }
 import ./props { Prop, Snack }
+import ./time_words { has_digit, is_direction, is_distance, is_number, is_ordinal }
+import ./topics { Topic, has_phrase, thing_named, things_in, topic_in }
 import ./troupe { Person }
-
-pub type Topic =
-  | story
-  | part
-  | tempo
-  | guilt
-  | food
-  | snack(Snack)
-  | prop(Prop)
-  | pot
-  | crash
-  | sandal
-  | gecko
-  | person(Person)
-  | unknown
 
 // The ways that a line can fail to be a command.
 pub type Muddle =
@@ -70,38 +57,6 @@ table gong_player(word: Str) -> Person? {
   else               => none
 }
 
-table thing_alias(word: Str) -> Topic? {
-  "sugar"                         => :snack(:klepon)
-  "peanut" or "sate"              => :snack(:satay)
-  "chili" or "tempe"              => :snack(:tempeh)
-  "sticky"                        => :snack(:lemper)
-  "chocolate"                     => :snack(:martabak)
-  "crumbs" or "crackers"          => :snack(:krupuk)
-  "bike"                          => :prop(:bicycle)
-  "umbrella"                      => :prop(:parasol)
-  "watermelon"                    => :prop(:melon)
-  "chair"                         => :prop(:deckchair)
-  "pot" or "rice" or "silhouette" => :pot
-  "crash"                         => :crash
-  "sandal"                        => :sandal
-  "gecko"                         => :gecko
-  else                            => none
-}
-
-table subject(word: Str) -> Topic? {
-  "part" or "parts" or "play" or "playing" or "played" or "note" or "notes" => :part
-  "rest" or "rests" or "alibi" or "where" or "instrument" or "walk" => :part
-  "tempo" or "speed" or "speeding" or "fast" or "faster" or "music" => :tempo
-  "snack" or "snacks" or "food" or "hungry" or "eat" or "ate" or "smear" => :food
-  "guilty" or "confess" or "culprit" or "sneak" or "leave" or "innocent" => :guilt
-  else => none
-}
-
-const story_words: List<Text> = [
-  "see", "saw", "hear", "heard", "notice", "noticed", "happened", "story", "know", "remember",
-  "when", "time", "furniture", "fell", "bump", "bumped",
-]
-
 // A line with nothing but these and a name just asks for that person's story.
 const greeting_words: List<Text> = [
   "ask", "talk", "speak", "question", "to", "with", "hello", "hi", "please", "i",
@@ -111,16 +66,6 @@ const greeting_words: List<Text> = [
 const naming_words: List<Text> = [
   "mbah", "bu", "mas", "mbak", "pak", "dik", "ki", "the", "player", "big", "gongs", "of", "bamboo",
   "two", "string",
-]
-
-const counting_words: List<Text> = [
-  "first", "second", "third", "fourth", "fifth", "1st", "2nd", "3rd", "4th", "5th", "next", "last",
-  "final",
-]
-
-// The witnesses spell out these counts.
-const number_words: List<Text> = [
-  "one", "two", "three", "four", "five", "six", "seven", "eight", "nine", "ten", "eleven", "twelve",
 ]
 
 const everybody_phrases: List<Text> = [
@@ -168,8 +113,6 @@ fn is_part_of_name(word: Str) -> Bool {
   naming_words.has(word) or (person_named(word) else gong_player(word)) is not none
 }
 
-fn is_direction(word: Str) -> Bool { word is "before" | "after" | "following" | "since" | "until" }
-
 // Says whom a word names. An instrument that tells the time, as in "the third big gong" or "after
 // the siter's first note", names nobody.
 fn person_at(words: [Text], at: Int) -> Person? {
@@ -180,34 +123,8 @@ fn person_at(words: [Text], at: Int) -> Person? {
     else return person_named(word)
   if is_direction(lead) { return none }
   if word is not "gong" | "gongs" { return person_named(word) }
-  if counting_words.has(lead) { return none }
+  if is_ordinal(lead) { return none }
   gong_player(lead) else person_named(word)
-}
-
-fn thing_named(word: Str) -> Topic? {
-  if Snack.from_name(word) is some(snack) { return :snack(snack) }
-  if Prop.from_name(word.trim_suffix("s")) is some(prop) { return :prop(prop) }
-  thing_alias(word)
-}
-
-// Rice is the pot, unless it's part of a snack's name. "Sticky rice balls" are rice balls.
-fn thing_at(words: [Text], at: Int) -> Topic? {
-  match words[at..] {
-    ["rice", "ball" | "balls", ..] => :snack(:klepon)
-    ["rice", "crackers", ..] => none  // The next word names them.
-    ["sticky", "rice", "ball" | "balls" | "crackers", ..] => none
-    ["rice", ..] if words[..at] is [.., "sticky"] => none
-    else => thing_named(words[at])
-  }
-}
-
-fn things_in(words: [Text]) -> List<Topic> {
-  var things = List<Topic>()
-  for at in 0..words.size {
-    if thing_at(words, at) is some(thing) { things.push(thing) }
-  }
-
-  things
 }
 
 fn people_in(words: [Text]) -> List<Person> {
@@ -217,19 +134,6 @@ fn people_in(words: [Text]) -> List<Person> {
   }
 
   people
-}
-
-fn has_phrase(words: [Text], phrases: [Text]) -> Bool {
-  sentence = " {words.join(" ")} "
-  phrases.any(phrase => sentence.contains(" {phrase} "))
-}
-
-// A thing that's named outweighs a general subject, as in "how fast did the ladder fall".
-fn topic_in(words: [Text]) -> Topic? {
-  if things_in(words).first() is some(thing) { return thing }
-  if words.filter_map(word => subject(word)).first() is some(topic) { return topic }
-  if has_phrase(words, ["do it", "did it", "it you"]) { return :guilt }
-  none
 }
 
 fn is_greeting(word: Str) -> Bool { greeting_words.has(word) or is_part_of_name(word) }
@@ -256,7 +160,7 @@ fn parse_question(words: [Text]) -> Command {
 
   if people_in(words[about..]).first() is some(other) { return :ask(who, :person(other)) }
   if topic_in(words) is some(topic) { return :ask(who, topic) }
-  if words.any(word => story_words.has(word)) { return :ask(who, :story) }
+  if topics.asks_for_story(words) { return :ask(who, :story) }
   if who is none { return :muddled(:not_understood) }
 
   :ask(who, if words.all(word => is_greeting(word)) { :story } else { :unknown })
@@ -327,11 +231,9 @@ fn parse_pace(words: [Text]) -> Command {
   :pace(people_in(words), snacks.first(), props.first())
 }
 
-fn has_digit(word: Str) -> Bool { word.bytes.any(byte => byte.is_digit()) }
-
 fn starts_with_number(words: [Text]) -> Bool {
   if words is ["two", "string", ..] { return false }
-  words.first() is some(word) and (has_digit(word) or number_words.has(word))
+  words.first() is some(word) and is_number(word)
 }
 
 // Whether a time is counted from a landmark, as in "7 beats after the third gong" or "gong 3".
@@ -341,11 +243,7 @@ fn is_counted(words: [Text]) -> Bool {
   }
 
   sentence = words.join(" ").replace("before and after", "around")
-  sentence.words().any(word => {
-    is_direction(word)
-      or counting_words.has(word)
-      or word is "earlier" | "later" | "beats" | "strokes" | "past" | "from"
-  })
+  sentence.words().any(word => is_direction(word) or is_distance(word) or is_ordinal(word))
 }
 
 // Editors and other keyboards have their own plus and minus signs.

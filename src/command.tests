@@ -22,39 +22,6 @@ test "a name after 'about' is the topic, and a question needn't name its listene
   expect parse("and the sandal?") == :ask(none, :sandal)
 }
 
-test "sticky rice is a snack, and the rice pot isn't" {
-  expect parse("look at the sticky rice") == :look(:snack(:lemper))
-  expect parse("look at the rice pot") == :look(:pot)
-  expect parse("look around") == :map
-}
-
-test "every command reads a thing's other names as it reads its own" (other: Prop, night: Night) {
-  (phrase, name) = each(
-    ("rice ball", "klepon"),
-    ("Green rice balls", "green klepon"),
-    ("rice-balls", "klepon"),
-    ("sticky rice balls", "klepon"),
-    ("rice crackers", "krupuk"),
-    ("sticky rice", "lemper"),
-    ("rice", "pot"),
-  )
-  for opening in [
-    "look at",
-    "pace",
-    "pace sri",
-    "compare",
-    "ask sri about",
-    "what about",
-    "ask sri when",
-    "accuse sri of taking",
-  ] {
-    for things in ["the X", "X {other.name}", "{other.name} X", "X X", "X satay", "X rice"] {
-      line = "{opening} {things}"
-      expect parse(line.replace("X", phrase), night) == parse(line.replace("X", name), night)
-    }
-  }
-}
-
 test "an errand has at most one snack and one piece of furniture" {
   expect parse("pace Sri to the klepon and then the stool") == :pace([:sri], :klepon, :stool)
   expect parse("pace ladder") == :pace([], none, :ladder)
@@ -78,19 +45,10 @@ test "any bytes at all are read as something" (line: List<u8>) {
   expect (parse(line) == :blank) == line.trim().is_empty()
 }
 
-test "each person and thing is known by its own name" {
+test "each person is known by their own name, and by their instrument's" {
   for person in Person.all {
     expect parse("accuse {person.called}") == :accuse(person)
     expect parse("accuse the {person.instrument}") == :accuse(person)
-  }
-
-  for prop in Prop.all {
-    expect parse("look at the {prop.name}") == :look(:prop(prop))
-  }
-
-  for snack in Snack.all {
-    expect parse("look at the {snack.name}") == :look(:snack(snack))
-    expect parse("look at the {snack.trace}") == :look(:snack(snack))
   }
 }
 
@@ -101,15 +59,6 @@ test person_named {
   "zither"    => :wulan
   "drummer"   => :tari
   "dalang"    => :darmo
-}
-
-test thing_named {
-  "bike"       => :prop(:bicycle)
-  "umbrella"   => :prop(:parasol)
-  "watermelon" => :prop(:melon)
-  "chair"      => :prop(:deckchair)
-  "stools"     => :prop(:stool)
-  "crackers"   => :snack(:krupuk)
 }
 
 test "a question can't be taken for an accusation, a hint or the end of the game" {

@@ -1,7 +1,7 @@
 // One investigation, which answers a line at a time.
 import ./briefing
 import ./charts
-import ./command { Command, Topic }
+import ./command { Command }
 import ./finale
 import ./floor_plan
 import ./inquest { Inquest }
@@ -16,6 +16,7 @@ import ./props { Prop, Snack }
 import ./rehearsal { Suspect, misses_no_note }
 import ./scenery
 import ./speech
+import ./topics { Topic }
 import ./troupe { Person }
 
 pub type Game {

@@ -1,5 +1,4 @@
 // Decides what a question, or a look, turns up.
-import ./command { Topic }
 import ./music { Tempo, seconds }
 import ./mystery { Mystery }
 import ./page
@@ -7,6 +6,7 @@ import ./scenery
 import ./speech
 import ./staging { Event }
 import ./testimony { Statement }
+import ./topics { Topic }
 import ./troupe { Person }
 
 // `has_testified` says that the speaker gave their statement.

@@ -1,8 +1,8 @@
-import ./command { Topic }
 import ./interview
 import ./notebook { Notebook }
 import ./props { Prop, Snack }
 import ./staging { Happening }
+import ./topics { Topic }
 import ./troupe { Person }
 
 // Acts the errand out against a plain list of when each note sounds. It uses none of the game's own

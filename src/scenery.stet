@@ -1,10 +1,10 @@
 // The words for the food and the furniture.
-import ./command { Topic }
 import ./music { Beat, seconds }
 import ./page
 import ./props { Prop, Snack }
 import ./rehearsal { Rehearsal }
 import ./staging { Event }
+import ./topics { Topic }
 
 table fell(prop: Prop) -> Str {
   :stool                         => "went over"

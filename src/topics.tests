@@ -1,0 +1,56 @@
+// The words for the snacks and the furniture.
+import ./command { parse }
+import ./night { Night }
+
+test "each thing is known by its own name, and a snack by its smear too" {
+  for prop in Prop.all {
+    expect parse("look at the {prop.name}") == :look(:prop(prop))
+  }
+
+  for snack in Snack.all {
+    expect parse("look at the {snack.name}") == :look(:snack(snack))
+    expect parse("look at the {snack.trace}") == :look(:snack(snack))
+  }
+}
+
+test thing_named {
+  "bike"       => :prop(:bicycle)
+  "umbrella"   => :prop(:parasol)
+  "watermelon" => :prop(:melon)
+  "chair"      => :prop(:deckchair)
+  "stools"     => :prop(:stool)
+  "crackers"   => :snack(:krupuk)
+}
+
+test "sticky rice is a snack, and the rice pot isn't" {
+  expect parse("look at the sticky rice") == :look(:snack(:lemper))
+  expect parse("look at the rice pot") == :look(:pot)
+  expect parse("look around") == :map
+}
+
+test "every command reads a thing's other names as it reads its own" (other: Prop, night: Night) {
+  (phrase, name) = each(
+    ("rice ball", "klepon"),
+    ("Green rice balls", "green klepon"),
+    ("rice-balls", "klepon"),
+    ("sticky rice balls", "klepon"),
+    ("rice crackers", "krupuk"),
+    ("sticky rice", "lemper"),
+    ("rice", "pot"),
+  )
+  for opening in [
+    "look at",
+    "pace",
+    "pace sri",
+    "compare",
+    "ask sri about",
+    "what about",
+    "ask sri when",
+    "accuse sri of taking",
+  ] {
+    for things in ["the X", "X {other.name}", "{other.name} X", "X X", "X satay", "X rice"] {
+      line = "{opening} {things}"
+      expect parse(line.replace("X", phrase), night) == parse(line.replace("X", name), night)
+    }
+  }
+}
