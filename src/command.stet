@@ -2,6 +2,7 @@
 // as a terse command.
 import unicode
 import ./music { Beat }
+import ./names { is_part_of_name, people_in, person_at }
 import ./night { Night }
 import ./props { Prop, Snack }
 import ./time_words { has_digit, is_direction, is_distance, is_number, is_ordinal }
@@ -36,37 +37,6 @@ pub type Command =
   | compare_when(who: List<Person>, things: List<Topic>)
   | accuse(Person)
   | muddled(Muddle)
-
-table person_alias(word: Str) -> Person? {
-  "kettle"                         => :sri
-  "rack"                           => :dimas
-  "flute"                          => :ratna
-  "fiddle"                         => :harjo
-  "xylophone"                      => :endang
-  "zither"                         => :wulan
-  "drum" or "drummer" or "kendang" => :tari
-  "puppeteer" or "dalang"          => :darmo
-  else                             => none
-}
-
-// Karto's isn't the only gong. The word before it may say that it's somebody else's.
-table gong_player(word: Str) -> Person? {
-  "kettle" or "tall" => :sri
-  "hanging"          => :joko
-  "small"            => :dimas
-  else               => none
-}
-
-// A line with nothing but these and a name just asks for that person's story.
-const greeting_words: List<Text> = [
-  "ask", "talk", "speak", "question", "to", "with", "hello", "hi", "please", "i",
-]
-
-// These go with a name, as in "Bu Sri, the tall kettle gong player".
-const naming_words: List<Text> = [
-  "mbah", "bu", "mas", "mbak", "pak", "dik", "ki", "the", "player", "big", "gongs", "of", "bamboo",
-  "two", "string",
-]
 
 const everybody_phrases: List<Text> = [
   "everyone", "everybody", "ask all", "to all", "you all", "them all", "all of you",
@@ -103,40 +73,14 @@ fn command_in(words: [Text]) -> [Text] {
   if words.first() is some("i" | "please") { words[1..] } else { words }
 }
 
-fn person_named(word: Str) -> Person? {
-  Person.from_name(word)
-    else Person.all.first_where(person => person.instrument == word)
-    else person_alias(word)
+fn is_greeting(word: Str) -> Bool {
+  word is "ask" | "talk" | "speak" | "question" | "hello" | "hi"
 }
 
-fn is_part_of_name(word: Str) -> Bool {
-  naming_words.has(word) or (person_named(word) else gong_player(word)) is not none
+// An address is made of greetings, names and small words, as in "please talk to Bu Sri".
+fn is_part_of_address(word: Str) -> Bool {
+  is_greeting(word) or word is "to" | "with" | "please" | "i" or is_part_of_name(word)
 }
-
-// Says whom a word names. An instrument that tells the time, as in "the third big gong" or "after
-// the siter's first note", names nobody.
-fn person_at(words: [Text], at: Int) -> Person? {
-  word = words[at]
-  if Person.from_name(word) is some(person) { return person }
-
-  lead = words[..at].last_items(3).last_where(earlier => earlier is not "the" | "big")
-    else return person_named(word)
-  if is_direction(lead) { return none }
-  if word is not "gong" | "gongs" { return person_named(word) }
-  if is_ordinal(lead) { return none }
-  gong_player(lead) else person_named(word)
-}
-
-fn people_in(words: [Text]) -> List<Person> {
-  var people = List<Person>()
-  for at in 0..words.size {
-    if person_at(words, at) is some(person) { people.push_unique(person) }
-  }
-
-  people
-}
-
-fn is_greeting(word: Str) -> Bool { greeting_words.has(word) or is_part_of_name(word) }
 
 // Moves a closing name to the front, as in "What about the ladder, Sri?", unless the question opens
 // with one.
@@ -144,8 +88,8 @@ fn listener_first(line: [u8]) -> List<Text> {
   words = words_of(line)
   (question, some(ending)) = line.cut_last(',') else return words
   closing = words_of(ending)
-  opening = words[..words.find_where(word => not is_greeting(word)) else words.size]
-  if not people_in(opening).is_empty() or not closing.all(word => is_greeting(word)) {
+  opening = words[..words.find_where(word => not is_part_of_address(word)) else words.size]
+  if not people_in(opening).is_empty() or not closing.all(word => is_part_of_address(word)) {
     return words
   }
 
@@ -163,23 +107,18 @@ fn parse_question(words: [Text]) -> Command {
   if topics.asks_for_story(words) { return :ask(who, :story) }
   if who is none { return :muddled(:not_understood) }
 
-  :ask(who, if words.all(word => is_greeting(word)) { :story } else { :unknown })
+  :ask(who, if words.all(word => is_part_of_address(word)) { :story } else { :unknown })
 }
 
 // Returns how many words at the start of a clause address somebody, as in "ask the gong when".
 // None do in "the gong rang when".
 fn address_size(clause: [Text]) -> Int {
-  end = clause.find_where(word => not is_greeting(word) and word is not "and" | "or")
+  end = clause.find_where(word => not is_part_of_address(word) and word is not "and" | "or")
     else return clause.size
-  is_asked =
-    clause[..end].any(word => word is "ask" | "talk" | "speak" | "question" | "hello" | "hi")
+  is_asked = clause[..end].any(word => is_greeting(word))
   starts_question =
     clause[end] is "when" | "tell" | "do" | "can" or thing_named(clause[end]) is not none
   if is_asked or starts_question { end } else { 0 }
-}
-
-fn is_personal(word: Str) -> Bool {
-  Person.from_name(word) is not none or word is "drummer" | "puppeteer" | "dalang"
 }
 
 // Everybody tells the time by the instruments, so in a timing question one stands for its player
@@ -191,7 +130,9 @@ fn listeners_in(line: [u8]) -> List<Person> {
     addressing = if is_opening { address_size(words) } else { 0 }
     if addressing < words.size { is_opening = false }
     for at, word in words {
-      is_meant = is_personal(word) or at < addressing or words[at + 1..] is ["player", ..]
+      is_meant = names.by_name_or_job(word) is not none
+        or at < addressing
+        or words[at + 1..] is ["player", ..]
       if is_meant and person_at(words, at) is some(person) { people.push_unique(person) }
     }
   }
@@ -232,8 +173,7 @@ fn parse_pace(words: [Text]) -> Command {
 }
 
 fn starts_with_number(words: [Text]) -> Bool {
-  if words is ["two", "string", ..] { return false }
-  words.first() is some(word) and is_number(word)
+  words.first() is some(word) and is_number(word) and not names.starts_with_compound(words)
 }
 
 // Whether a time is counted from a landmark, as in "7 beats after the third gong" or "gong 3".
@@ -270,26 +210,12 @@ fn parse_compare(words: [Text], line: [u8]) -> Command {
   :muddled(:bad_beat)
 }
 
-// Whether this word goes on from who did it to what they did, as in "of taking the satay". In "the
-// rack of small gongs", the name isn't over yet.
+// Whether this word goes on from who did it to what they did, as in "of taking the satay".
 fn starts_charge(words: [Text], at: Int) -> Bool {
-  if words[at - 1..] is ["rack", "of", next, ..] and next != "the" and is_part_of_name(next) {
-    return false
-  }
+  if names.starts_with_compound(words[at - 1..]) { return false }
 
   word = words[at]
   word is "of" | "for" | "who" | "because" | "with" | "at" | "on" or thing_named(word) is not none
-}
-
-// Whether this word describes somebody's instrument, but not this person's.
-fn describes_another(word: Str, person: Person) -> Bool {
-  match word {
-    "big" => person != :karto
-    "bamboo" => person != :ratna
-    "two" | "string" => person != :harjo
-    "gongs" => person is not :karto | :sri | :joko | :dimas
-    else => gong_player(word) is some(player) and player != person
-  }
 }
 
 // An accusation can cost the game, so no word is skipped until the charge begins, whatever its
@@ -306,7 +232,7 @@ fn parse_accusation(line: [u8]) -> Command {
 
     word = words[at]
     is_known = is_part_of_name(word) or word is "you" | "please" | "now"
-    if not is_known or describes_another(word, person) { return :muddled(:bad_accusation) }
+    if not is_known or names.describes_another(word, person) { return :muddled(:bad_accusation) }
     if person_at(words, at) is not none { is_named = true }
   }
 

@@ -1,7 +1,7 @@
 import unicode
-import ./briefing
-import ./dossier { between, word }
+import ./dossier { word }
 import ./mystery { Mystery }
+import ./samples { cast_of }
 import ./speech
 
 test "a question can be terse or polite" {
@@ -45,65 +45,10 @@ test "any bytes at all are read as something" (line: List<u8>) {
   expect (parse(line) == :blank) == line.trim().is_empty()
 }
 
-test "each person is known by their own name, and by their instrument's" {
-  for person in Person.all {
-    expect parse("accuse {person.called}") == :accuse(person)
-    expect parse("accuse the {person.instrument}") == :accuse(person)
-  }
-}
-
-test person_named {
-  "flute"     => :ratna
-  "fiddle"    => :harjo
-  "xylophone" => :endang
-  "zither"    => :wulan
-  "drummer"   => :tari
-  "dalang"    => :darmo
-}
-
 test "a question can't be taken for an accusation, a hint or the end of the game" {
   opening = each("ask sri to", "should I", "I don't", "who would", "sri,", "never", "don't")
   expect parse("{opening} {each("accuse joko", "give up", "quit", "hint")}") is :ask(_, _)
     | :muddled(_)
-}
-
-// Lists the suspects with the cast list's words for their instruments, such as "the big gong".
-fn cast_of(seed: u64) -> List<(Person, Text)> {
-  between(briefing.cast(Mystery(seed).rehearsal), "suspects:\n", "\nAbove").lines().map(row => {
-    person = Person.from_name(word(row, 1).lower_ascii()) else panic("each row has a name")
-    (person, "the {between(row, " the ", ".")}")
-  })
-}
-
-test "a suspect is known by the words that the cast list has for their instrument" (seed: u64) {
-  for (person, instrument) in cast_of(seed) {
-    for name in [instrument, "{instrument.trim_suffix("s")} player"] {
-      expect parse("accuse {name}") == :accuse(person)
-      expect parse("accuse {person.full_name()}, {name}") == :accuse(person)
-      expect parse("ask {name}") == :ask(person, :story)
-      expect parse("ask tari about {name}") == :ask(:tari, :person(person))
-      expect parse("pace {name} to the stool") == :pace([person], none, :stool)
-      expect parse("compare {name} at 37") == :compare([person], 37)
-    }
-  }
-}
-
-test "telling the time as a witness does names nobody" (seed: u64) {
-  for said in Mystery(seed).statements {
-    landmark = speech.landmark_name(said.landmark)
-    for time in ["before {landmark}", "two beats after {landmark.replace("big ", "")}"] {
-      expect parse("What happened {time}?") is :ask(none, _)
-      expect parse("{time}, Sri, what did you hear?") is :ask(some(:sri), _)
-      expect parse("I accuse Joko of leaving {time}") == :accuse(:joko)
-      expect parse("I accuse whoever left {time}") == :muddled(:bad_accusation)
-    }
-  }
-}
-
-test "the gongs can be listed together, and only a gong is counted" {
-  expect parse("compare gong, hanging gong and kettle gong")
-    == :compare([:karto, :joko, :sri], none)
-  expect parse("Next, the drummer: what did you hear?") == :ask(:tari, :story)
 }
 
 // Any word that the game doesn't know could be a "not", or somebody else's name mistyped.
