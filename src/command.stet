@@ -1,6 +1,6 @@
 // Reads what the player types. It looks for words that it knows, so a whole question works as well
 // as a terse command.
-import unicode
+import ./line { Line }
 import ./music { Beat }
 import ./names { is_part_of_name, people_in, person_at }
 import ./night { Night }
@@ -43,31 +43,6 @@ const everybody_phrases: List<Text> = [
   "all the players",
 ]
 
-const clause_ends = ascii_set(",:;.?!")
-
-fn words_of(line: [u8]) -> List<Text> {
-  spaced = line.map(byte => if byte.is_letter() or byte.is_digit() { byte } else { ' ' })
-  spaced.lower_ascii().words().map(word => word.utf8_lossy())
-}
-
-// Bytes that aren't UTF-8 are read as U+FFFD, and may be letters in some other encoding.
-fn separates_words(c: Char) -> Bool {
-  c != '\u{fffd}'
-    and (unicode.is_punctuation_or_symbol(c)
-      or c.is_space()
-      or unicode.category(c) is :control | :format
-      or (unicode.is_default_ignorable(c) and not unicode.is_letter(c)))
-}
-
-// Unlike words_of, this keeps the letters of every alphabet.
-fn all_words_of(line: [u8]) -> List<Text> {
-  text = line.utf8_lossy().lower_ascii()
-  unicode
-    .split_where(text, c => separates_words(c))
-    .filter(word => not word.is_empty())
-    .map(word => Text(word))
-}
-
 // A command may have one word before it, as in "I accuse Sri".
 fn command_in(words: [Text]) -> [Text] {
   if words.first() is some("i" | "please") { words[1..] } else { words }
@@ -84,16 +59,16 @@ fn is_part_of_address(word: Str) -> Bool {
 
 // Moves a closing name to the front, as in "What about the ladder, Sri?", unless the question opens
 // with one.
-fn listener_first(line: [u8]) -> List<Text> {
-  words = words_of(line)
-  (question, some(ending)) = line.cut_last(',') else return words
-  closing = words_of(ending)
+fn listener_first(line: Line) -> List<Text> {
+  words = line.words
+  comma = line.last_comma() else return words
   opening = words[..words.find_where(word => not is_part_of_address(word)) else words.size]
+  closing = words[comma..]
   if not people_in(opening).is_empty() or not closing.all(word => is_part_of_address(word)) {
     return words
   }
 
-  closing + words_of(question)
+  closing + words[..comma]
 }
 
 // Names before "about" say who's being asked, and names after it are the topic.
@@ -123,10 +98,9 @@ fn address_size(clause: [Text]) -> Int {
 
 // Everybody tells the time by the instruments, so in a timing question one stands for its player
 // only if "player" follows it, or the line opens by addressing it.
-fn listeners_in(line: [u8]) -> List<Person> {
+fn listeners_in(line: Line) -> List<Person> {
   var people = List<Person>(), is_opening = true
-  for clause in line.split_in(clause_ends) {
-    words = words_of(clause)
+  for words in line.clauses() {
     addressing = if is_opening { address_size(words) } else { 0 }
     if addressing < words.size { is_opening = false }
     for at, word in words {
@@ -141,8 +115,8 @@ fn listeners_in(line: [u8]) -> List<Person> {
 }
 
 // There are only three timing questions, so neither the listener nor the command is guessed.
-fn parse_timing(line: [u8]) -> Command {
-  words = words_of(line)
+fn parse_timing(line: Line) -> Command {
+  words = line.words
   if words.any(word => word is "accuse" | "compare" | "pace") { return :muddled(:buried_command) }
 
   [who] = listeners_in(line) else return :muddled(:bad_timing)
@@ -172,30 +146,34 @@ fn parse_pace(words: [Text]) -> Command {
   :pace(people_in(words), snacks.first(), props.first())
 }
 
-fn starts_with_number(words: [Text]) -> Bool {
-  words.first() is some(word) and is_number(word) and not names.starts_with_compound(words)
-}
+// Whether this word is a number that counts gongs, or is added or taken away.
+fn is_count_at(line: Line, at: Int) -> Bool {
+  words = line.words
+  if not is_number(words[at]) { return false }
 
-// Whether a time is counted from a landmark, as in "7 beats after the third gong" or "gong 3".
-fn is_counted(words: [Text]) -> Bool {
-  for at, word in words {
-    if word == "gong" and starts_with_number(words[at + 1..]) { return true }
+  // A number that's part of a name counts only if signs set it apart from the rest of that name.
+  if names.starts_with_compound(words[at..]) {
+    return line.has_sign_before(at) and line.has_sign_after(at)
   }
 
-  sentence = words.join(" ").replace("before and after", "around")
+  words[..at] is [.., "gong"] or line.has_sign_before(at)
+}
+
+// Whether a time is counted from a landmark, as in "7 beats after the third gong", "gong 3" or
+// "crash + 2".
+fn is_counted(line: Line) -> Bool {
+  for at in 0..line.words.size {
+    if is_count_at(line, at) { return true }
+  }
+
+  sentence = line.words.join(" ").replace("before and after", "around")
   sentence.words().any(word => is_direction(word) or is_distance(word) or is_ordinal(word))
 }
 
-// Editors and other keyboards have their own plus and minus signs.
-fn has_signed_number(line: [u8]) -> Bool {
-  text = line.utf8_lossy().lower_ascii().replace("two-string", "two string")
-  parts = unicode.split_where(text, c => c is '+' | '-' | '−' | '–' | '＋' | '－')
-  parts[1..].any(part => starts_with_number(words_of(part)))
-}
+fn parse_compare(line: Line) -> Command {
+  if is_counted(line) { return :muddled(:bad_beat) }
 
-fn parse_compare(words: [Text], line: [u8]) -> Command {
-  if is_counted(words) or has_signed_number(line) { return :muddled(:bad_beat) }
-
+  words = line.words
   numbers = words.filter(word => has_digit(word))
   if numbers.is_empty() {
     things = things_in(words).filter(thing => thing is not :snack(_))
@@ -220,15 +198,14 @@ fn starts_charge(words: [Text], at: Int) -> Bool {
 
 // An accusation can cost the game, so no word is skipped until the charge begins, whatever its
 // alphabet. It might be a "not", or another name that's mistyped.
-fn parse_accusation(line: [u8]) -> Command {
-  [person] = people_in(words_of(line)) else return :muddled(:bad_accusation)
-  typed = all_words_of(line)
-  words = command_in(typed)
-  if words is not ["accuse", ..] { return :muddled(:bad_accusation) }
+fn parse_accusation(line: Line) -> Command {
+  [person] = people_in(line.words) else return :muddled(:bad_accusation)
+  before_foreign = line.words_before_foreign()
+  words = command_in(before_foreign else line.words)
 
   var is_named = false
   for at in 1..words.size {
-    if is_named and starts_charge(words, at) { break }
+    if is_named and starts_charge(words, at) { return :accuse(person) }
 
     word = words[at]
     is_known = is_part_of_name(word) or word is "you" | "please" | "now"
@@ -236,17 +213,18 @@ fn parse_accusation(line: [u8]) -> Command {
     if person_at(words, at) is not none { is_named = true }
   }
 
-  :accuse(person)
+  // No charge began, so a foreign word can't be part of one.
+  if before_foreign is none { :accuse(person) } else { :muddled(:bad_accusation) }
 }
 
-pub fn parse(line: [u8], night: Night = :ordinary) -> Command {
+pub fn parse(typed: [u8], night: Night = :ordinary) -> Command {
   claim if result is :ask_when(_, _) { night == :hard }
 
-  if line.trim() == "?" { return :help }
-  if line.trim().is_empty() { return :blank }
+  if typed.trim() == "?" { return :help }
+  if typed.trim().is_empty() { return :blank }
 
-  typed = words_of(line)
-  words = command_in(typed)
+  line = Line(typed)
+  words = command_in(line.words)
   match words {
     ["help", ..] | ["commands"] => :help
     ["who"] | ["cast"] | ["troupe"] | ["players"] | ["suspects"] => :cast
@@ -258,7 +236,7 @@ pub fn parse(line: [u8], night: Night = :ordinary) -> Command {
     ["quit"] | ["exit"] => :quit
     ["look" | "examine" | "inspect", ..] => parse_look(words[1..])
     ["pace", ..] => parse_pace(words[1..])
-    ["compare" | "parts" | "lay", ..] => parse_compare(words[1..], line)
+    ["compare" | "parts" | "lay", ..] => parse_compare(line)
     ["accuse", ..] => parse_accusation(line)
     _ if night == :hard and words.has("when") => parse_timing(line)
     else => parse_question(listener_first(line))

@@ -123,6 +123,11 @@ test "a word for an instrument can stand beside the accused just if it's true of
   }
 }
 
+test "the 'of' after 'rack' starts a charge unless the name goes on" {
+  expect parse("accuse the rack of {each("taking it", "the theft", "не small")}") == :accuse(:dimas)
+  expect parse("accuse the rack of small gongs maybe") == :muddled(:bad_accusation)
+}
+
 test "an accusation may go on to say what was done" (person: Person) {
   name = each(person.full_name(), "you, {person.called}", "the {person.instrument} player")
   charge = each(
@@ -195,6 +200,12 @@ test "a sign or a gong that isn't before a number doesn't stop a comparison" (be
     ("sri + two-string fiddle", [:sri, :harjo]),
   )
   expect parse("compare {names} {beat}{each("", " - please")}") == :compare(people, beat)
+}
+
+test "the 'two' of 'two-string' is a number only if signs set it apart" {
+  expect parse("compare {each("+ two-string", "+ two string", "two - string")} fiddle")
+    == :compare([:harjo], none)
+  expect parse("compare sri + two {each("+", "-")} string") == :muddled(:bad_beat)
 }
 
 test "a beat's own number can be given in a sentence" (beat: Beat) {
