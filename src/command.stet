@@ -1,5 +1,7 @@
 // Reads what the player types. It looks for words that it knows, so a whole question works as well
 // as a terse command.
+part question, timing_question
+
 import ./line { Line }
 import ./music { Beat }
 import ./names { is_part_of_name, people_in, person_at }
@@ -38,89 +40,9 @@ pub type Command =
   | accuse(Person)
   | muddled(Muddle)
 
-const everybody_phrases: List<Text> = [
-  "everyone", "everybody", "ask all", "to all", "you all", "them all", "all of you",
-  "all the players",
-]
-
 // A command may have one word before it, as in "I accuse Sri".
 fn command_in(words: [Text]) -> [Text] {
   if words.first() is some("i" | "please") { words[1..] } else { words }
-}
-
-fn is_greeting(word: Str) -> Bool {
-  word is "ask" | "talk" | "speak" | "question" | "hello" | "hi"
-}
-
-// An address is made of greetings, names and small words, as in "please talk to Bu Sri".
-fn is_part_of_address(word: Str) -> Bool {
-  is_greeting(word) or word is "to" | "with" | "please" | "i" or is_part_of_name(word)
-}
-
-// Moves a closing name to the front, as in "What about the ladder, Sri?", unless the question opens
-// with one.
-fn listener_first(line: Line) -> List<Text> {
-  words = line.words
-  comma = line.last_comma() else return words
-  opening = words[..words.find_where(word => not is_part_of_address(word)) else words.size]
-  closing = words[comma..]
-  if not people_in(opening).is_empty() or not closing.all(word => is_part_of_address(word)) {
-    return words
-  }
-
-  closing + words[..comma]
-}
-
-// Names before "about" say who's being asked, and names after it are the topic.
-fn parse_question(words: [Text]) -> Command {
-  about = words.find_where(word => word == "about") else words.size
-  who = people_in(words[..about]).first()
-  if who is none and has_phrase(words, everybody_phrases) { return :muddled(:everyone_at_once) }
-
-  if people_in(words[about..]).first() is some(other) { return :ask(who, :person(other)) }
-  if topic_in(words) is some(topic) { return :ask(who, topic) }
-  if topics.asks_for_story(words) { return :ask(who, :story) }
-  if who is none { return :muddled(:not_understood) }
-
-  :ask(who, if words.all(word => is_part_of_address(word)) { :story } else { :unknown })
-}
-
-// Returns how many words at the start of a clause address somebody, as in "ask the gong when".
-// None do in "the gong rang when".
-fn address_size(clause: [Text]) -> Int {
-  end = clause.find_where(word => not is_part_of_address(word) and word is not "and" | "or")
-    else return clause.size
-  is_asked = clause[..end].any(word => is_greeting(word))
-  starts_question =
-    clause[end] is "when" | "tell" | "do" | "can" or thing_named(clause[end]) is not none
-  if is_asked or starts_question { end } else { 0 }
-}
-
-// Everybody tells the time by the instruments, so in a timing question one stands for its player
-// only if "player" follows it, or the line opens by addressing it.
-fn listeners_in(line: Line) -> List<Person> {
-  var people = List<Person>(), is_opening = true
-  for words in line.clauses() {
-    addressing = if is_opening { address_size(words) } else { 0 }
-    if addressing < words.size { is_opening = false }
-    for at, word in words {
-      is_meant = names.by_name_or_job(word) is not none
-        or at < addressing
-        or words[at + 1..] is ["player", ..]
-      if is_meant and person_at(words, at) is some(person) { people.push_unique(person) }
-    }
-  }
-
-  people
-}
-
-// There are only three timing questions, so neither the listener nor the command is guessed.
-fn parse_timing(line: Line) -> Command {
-  words = line.words
-  if words.any(word => word is "accuse" | "compare" | "pace") { return :muddled(:buried_command) }
-
-  [who] = listeners_in(line) else return :muddled(:bad_timing)
-  :ask_when(who, things_in(words))
 }
 
 fn parse_look(words: [Text]) -> Command {
@@ -239,6 +161,6 @@ pub fn parse(typed: [u8], night: Night = :ordinary) -> Command {
     ["compare" | "parts" | "lay", ..] => parse_compare(line)
     ["accuse", ..] => parse_accusation(line)
     _ if night == :hard and words.has("when") => parse_timing(line)
-    else => parse_question(listener_first(line))
+    else => parse_question(line)
   }
 }

@@ -54,3 +54,9 @@ test "every command reads a thing's other names as it reads its own" (other: Pro
     }
   }
 }
+
+test "a timing question doesn't take a snack for the rice pot" {
+  expect parse("ask sri when the sticky rice went", :hard) == :ask_when(:sri, [:snack(:lemper)])
+  expect parse("ask sri when the rice balls went", :hard) == :ask_when(:sri, [:snack(:klepon)])
+  expect parse("ask sri when the rice flew", :hard) == :ask_when(:sri, [:pot])
+}
