@@ -1,6 +1,6 @@
 // Reads what the player types. It looks for words that it knows, so a whole question works as well
 // as a terse command.
-part question, timing_question
+part accusation, comparison, question, timing_question
 
 import ./line { Line }
 import ./music { Beat }
@@ -66,77 +66,6 @@ fn parse_pace(words: [Text]) -> Command {
   if snacks.size > 1 or props.size > 1 { return :muddled(:bad_route) }
 
   :pace(people_in(words), snacks.first(), props.first())
-}
-
-// Whether this word is a number that counts gongs, or is added or taken away.
-fn is_count_at(line: Line, at: Int) -> Bool {
-  words = line.words
-  if not is_number(words[at]) { return false }
-
-  // A number that's part of a name counts only if signs set it apart from the rest of that name.
-  if names.starts_with_compound(words[at..]) {
-    return line.has_sign_before(at) and line.has_sign_after(at)
-  }
-
-  words[..at] is [.., "gong"] or line.has_sign_before(at)
-}
-
-// Whether a time is counted from a landmark, as in "7 beats after the third gong", "gong 3" or
-// "crash + 2".
-fn is_counted(line: Line) -> Bool {
-  for at in 0..line.words.size {
-    if is_count_at(line, at) { return true }
-  }
-
-  sentence = line.words.join(" ").replace("before and after", "around")
-  sentence.words().any(word => is_direction(word) or is_distance(word) or is_ordinal(word))
-}
-
-fn parse_compare(line: Line) -> Command {
-  if is_counted(line) { return :muddled(:bad_beat) }
-
-  words = line.words
-  numbers = words.filter(word => has_digit(word))
-  if numbers.is_empty() {
-    things = things_in(words).filter(thing => thing is not :snack(_))
-    if things.is_empty() { return :compare(people_in(words), none) }
-    return :compare_when(people_in(words), things)
-  }
-
-  if numbers is [digits] and digits.to_int() is some(beat) and 1 <= beat <= music.last_beat {
-    return :compare(people_in(words), beat)
-  }
-
-  :muddled(:bad_beat)
-}
-
-// Whether this word goes on from who did it to what they did, as in "of taking the satay".
-fn starts_charge(words: [Text], at: Int) -> Bool {
-  if names.starts_with_compound(words[at - 1..]) { return false }
-
-  word = words[at]
-  word is "of" | "for" | "who" | "because" | "with" | "at" | "on" or thing_named(word) is not none
-}
-
-// An accusation can cost the game, so no word is skipped until the charge begins, whatever its
-// alphabet. It might be a "not", or another name that's mistyped.
-fn parse_accusation(line: Line) -> Command {
-  [person] = people_in(line.words) else return :muddled(:bad_accusation)
-  before_foreign = line.words_before_foreign()
-  words = command_in(before_foreign else line.words)
-
-  var is_named = false
-  for at in 1..words.size {
-    if is_named and starts_charge(words, at) { return :accuse(person) }
-
-    word = words[at]
-    is_known = is_part_of_name(word) or word is "you" | "please" | "now"
-    if not is_known or names.describes_another(word, person) { return :muddled(:bad_accusation) }
-    if person_at(words, at) is not none { is_named = true }
-  }
-
-  // No charge began, so a foreign word can't be part of one.
-  if before_foreign is none { :accuse(person) } else { :muddled(:bad_accusation) }
 }
 
 pub fn parse(typed: [u8], night: Night = :ordinary) -> Command {
