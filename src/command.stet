@@ -1,5 +1,6 @@
 // Reads what the player types. It looks for words that it knows, so a whole question works as well
-// as a terse command.
+// as a terse command. The words are in names, topics and time_words, and each longer grammar is a
+// part of this module.
 part accusation, comparison, question, timing_question
 
 import ./line { Line }

@@ -41,7 +41,7 @@ fn goes_with_any_name(word: Str) -> Bool {
 }
 
 // Unlike an instrument, these words can only mean a person.
-pub table by_name_or_job(word: Str) -> Person? {
+table by_name_or_job(word: Str) -> Person? {
   "drummer"               => troupe.drummer
   "puppeteer" or "dalang" => troupe.puppeteer
   else                    => Person.from_name(word)
@@ -91,4 +91,12 @@ pub fn people_in(words: [Text]) -> List<Person> {
   }
 
   people
+}
+
+// Says whom a word names in a timing question. Everybody tells the time by the instruments, so
+// there one stands for its player only if it's addressed, or "player" follows it.
+pub fn listener_at(words: [Text], at: Int, is_addressed: Bool) -> Person? {
+  is_meant =
+    is_addressed or words[at + 1..] is ["player", ..] or by_name_or_job(words[at]) is not none
+  if is_meant { person_at(words, at) } else { none }
 }

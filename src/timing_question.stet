@@ -12,18 +12,16 @@ fn address_size(clause: [Text]) -> Int {
   if is_asked or starts_question { end } else { 0 }
 }
 
-// Everybody tells the time by the instruments, so in a timing question one stands for its player
-// only if "player" follows it, or the line opens by addressing it.
+// Only the opening of a line addresses anybody, though it may run over several clauses.
 fn listeners_in(line: Line) -> List<Person> {
   var people = List<Person>(), is_opening = true
   for words in line.clauses() {
     addressing = if is_opening { address_size(words) } else { 0 }
     if addressing < words.size { is_opening = false }
-    for at, word in words {
-      is_meant = names.by_name_or_job(word) is not none
-        or at < addressing
-        or words[at + 1..] is ["player", ..]
-      if is_meant and person_at(words, at) is some(person) { people.push_unique(person) }
+    for at in 0..words.size {
+      if names.listener_at(words, at, at < addressing) is some(person) {
+        people.push_unique(person)
+      }
     }
   }
 
