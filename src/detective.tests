@@ -1,6 +1,7 @@
 // A detective who knows nothing but what the game prints. It reads the map, questions everybody and
 // does its own arithmetic, without calling any of the game's.
-import ./dossier { Dossier, between, flat, investigate, row_of, shown, subject_of }
+import ./dossier { flat, investigate, row_of, shown }
+import ./ending { check_mishaps }
 import ./game { Game }
 
 // Finds the culprit from the testimony, and checks the game's own tables and story on the way.
@@ -25,27 +26,7 @@ fn solve(seed: u64) {
     expect flat(ending).contains("{player.name} {dossier.alibi(player, found)}")
   }
 
-  check_truthfulness(ending, dossier)
-}
-
-// Each witness's event is in the retelling on the beat that they gave, and with the cause.
-fn check_truthfulness(ending: Str, dossier: Dossier) {
-  var told = Map<Int, Text>(), beat = 0
-  for line in between(ending, "watch\n", "\n\n").lines() {
-    beat = line[..4].trim().to_int() else beat
-    told.get_or_insert(beat, "").add("{line[14..]} ")
-  }
-
-  for _, story in dossier.stories {
-    thing = subject_of(story)
-    when = dossier.beat_of("the {thing}")
-
-    // The gecko may have called before the retelling begins.
-    if thing == "gecko" and not ending.contains("Tokek") and not told.has(when) { continue }
-    text = told.get(when) else panic("beat {when} isn't told")
-    expect text.contains(if thing == "crash" { "CRASH" } else { "The {thing}" })
-    if story.contains("knocked it") { expect text.contains(between(story, "It was the ", " that")) }
-  }
+  check_mishaps(ending, dossier)
 }
 
 test "a detective who reads only what's printed finds the one culprit" (seed: u64) { solve(seed) }

@@ -226,3 +226,19 @@ pub fn Dossier.alibi(self, player: Player, found: Finding) -> Text {
   "needed {shown(needs.0)} to get there and {shown(needs.1)} to get back, and had "
     + "{shown(had.0)} and {shown(had.1)}."
 }
+
+// One beat of the retelling.
+pub data Row { beat: Int, watch: Text, text: Text }
+
+pub fn retold_rows(ending: Str) -> List<Row> {
+  var rows = List<Row>()
+  for line in between(ending, "watch\n", "\n\n").lines() {
+    if line[..4].trim().to_int() is some(beat) {
+      rows.push(Row { beat, watch: line[4..12].trim(), text: "" })
+    }
+
+    rows[rows.size - 1].text.add("{line[14..]} ")
+  }
+
+  rows
+}

@@ -1,24 +1,9 @@
 // Checks the closing scenes against what the detective was told during the game.
 import ./dossier {
-  Dossier, Finding, Player, after, answer, between, flat, investigate, number, reply, shown,
-  subject_of, tenths,
+  Dossier, Finding, Player, Row, after, answer, between, flat, investigate, number, reply,
+  retold_rows, shown, subject_of, tenths,
 }
 import ./game { Game }
-
-data Row { beat: Int, watch: Text, text: Text }
-
-fn retold_rows(ending: Str) -> List<Row> {
-  var rows = List<Row>()
-  for line in between(ending, "watch\n", "\n\n").lines() {
-    if line[..4].trim().to_int() is some(beat) {
-      rows.push(Row { beat, watch: line[4..12].trim(), text: "" })
-    }
-
-    rows[rows.size - 1].text.add("{line[14..]} ")
-  }
-
-  rows
-}
 
 // There's a row for each beat from the culprit's last note, and the watch keeps the drummer's time.
 fn check_watch(rows: [Row], dossier: Dossier, found: Finding) {
@@ -83,7 +68,8 @@ fn check_errand(rows: [Row], dossier: Dossier, found: Finding) {
 }
 
 // Each thing is told of on the beat that its witness gave, and isn't in the story any earlier.
-fn check_mishaps(rows: [Row], dossier: Dossier) {
+pub fn check_mishaps(ending: Str, dossier: Dossier) {
+  rows = retold_rows(ending)
   for _, story in dossier.stories {
     thing = subject_of(story)
     when = dossier.beat_of("the {thing}")
@@ -95,12 +81,13 @@ fn check_mishaps(rows: [Row], dossier: Dossier) {
 
     first = rows.first_where(row => row.text.contains(mark))
     if thing == "gecko" and when < rows[0].beat {
-      expect first is none
+      expect first is none and not ending.contains("Tokek")
       continue
     }
 
     expect first?.beat == when
     text = rows[when - rows[0].beat].text
+    if thing != "crash" { expect text.contains("The {thing}") }
     if story.contains("The {thing} flung the rice pot") { expect text.contains("RICE POT") }
     if story.contains("knocked it") {
       cause = between(story, "It was the ", " that")
@@ -120,7 +107,7 @@ fn check_retelling(ending: Str, dossier: Dossier, found: Finding) {
   rows = retold_rows(ending)
   check_watch(rows, dossier, found)
   check_errand(rows, dossier, found)
-  check_mishaps(rows, dossier)
+  check_mishaps(ending, dossier)
 
   // No innocent player is anywhere in it.
   for player in dossier.players {

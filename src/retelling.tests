@@ -1,20 +1,10 @@
-// Returns each beat's number, and what's told of it.
-fn told_beats(mystery: Mystery) -> List<(Int, Text)> {
-  var beats = List<(Int, Text)>()
-  for line in beat_by_beat(mystery).lines()[1..] {
-    if line[..4].trim().to_int() is some(beat) { beats.push((beat, "")) }
-    edit last = beats[beats.size - 1]
-    last.1.add("{line[14..]} ")
-  }
-
-  beats
-}
+import ./dossier { Row, retold_rows }
 
 test "no beat is skipped, and each mishap is told on its own beat" (seed: u64) {
   mystery = Mystery(seed)
-  beats = told_beats(mystery)
-  for at, (beat, text) in beats {
-    expect beat == beats[0].0 + at
+  rows = retold_rows(beat_by_beat(mystery))
+  for at, Row { beat, text, .. } in rows {
+    expect beat == rows[0].beat + at
     expect text.contains("BUMP") == (beat == mystery.accident.incident.beat)
     expect text.contains("RICE POT")
       == (beat == mystery.accident.beat_of(:fall(mystery.accident.thrower())))
@@ -24,7 +14,7 @@ test "no beat is skipped, and each mishap is told on its own beat" (seed: u64) {
 
 test "the culprit leaves, eats, bumps, sits and plays, once each and in that order" (seed: u64) {
   mystery = Mystery(seed)
-  story = told_beats(mystery).map(((_, text)) => text).join("")
+  story = retold_rows(beat_by_beat(mystery)).map(row => row.text).join("")
   steps: List<Text> = [
     "plays a lovely note",
     helping(mystery.accident.incident.dish.snack),
@@ -39,7 +29,7 @@ test "the culprit leaves, eats, bumps, sits and plays, once each and in that ord
 
 test "a thing is still in motion only on the beat after it was set going" (seed: u64) {
   mystery = Mystery(seed)
-  for (beat, text) in told_beats(mystery) {
+  for Row { beat, text, .. } in retold_rows(beat_by_beat(mystery)) {
     for happening in mystery.accident.happenings {
       if in_motion(happening.event) is some(words) and text.contains(words) {
         expect beat == happening.beat + 1
