@@ -1,5 +1,5 @@
 // Puts every question to every witness, and looks at everything.
-import ./dossier { Dossier, after, between, flat, investigate, reply, shown, subject_of }
+import ./dossier { Dossier, Investigation, after, between, investigate, reply, subject_of }
 import ./game { Game }
 import ./props { Prop, Snack }
 
@@ -100,8 +100,7 @@ fn check_notebook(game: Game, dossier: Dossier) {
 }
 
 fn check_answers(seed: u64) {
-  var game = Game(seed)
-  dossier = investigate(edit game)
+  Investigation { game, dossier } = investigate(seed)
   check_questions(game, dossier)
   check_small_talk(game, dossier)
   check_looks(game, dossier)

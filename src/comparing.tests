@@ -1,19 +1,13 @@
 // Compares the parts at an event. The long exchanges are the owner's, word for word.
-import ./dossier { Dossier, answer, flat, investigate, subject_of }
+import ./dossier { Dossier, Investigation, answer, investigate, subject_of }
 import ./game { Game }
-import ./hard_dossier { Clue, fitting, read_clue }
+import ./hard_dossier { Choice, Clue, ask_when, fitting }
 import ./night { Night }
 
 const not_yet: Str = "Your notes don't give that beat yet. Try: hint"
 
-fn after_stories(seed: u64, night: Night = :ordinary) -> Game {
-  var game = Game(seed, night)
-  _ = investigate(edit game)
-  game
-}
-
 test "an event gives its beat and that beat's tables, and isn't a hint" {
-  var game = after_stories(3)
+  var game = investigate(3).game
   expect game.respond("compare ladder") == """
     The ladder came down on beat 41.
 
@@ -73,7 +67,7 @@ test "events are named as in a timing question" {
       "compare 27",
     ),
   )
-  game = after_stories(157)
+  game = investigate(157).game
   expect answer(game, line) == "{heading}\n\n{answer(game, by_number)}"
 }
 
@@ -112,11 +106,11 @@ test "the first refusal that applies is the whole reply" {
   )
   night = each(Night.all)
   expect answer(Game(3, night), line) == refusal
-  expect answer(after_stories(3, night), line) == refusal
+  expect answer(investigate(3, night).game, line) == refusal
 }
 
 test "a number or a count outweighs an event, and a snack is no event" {
-  game = after_stories(157, each(Night.all))
+  game = investigate(157, each(Night.all)).game
   for (line, plain) in [
     ("compare ladder 40", "compare 40"),
     ("compare broom mat 40", "compare 40"),
@@ -134,7 +128,7 @@ test "a number or a count outweighs an event, and a snack is no event" {
 }
 
 test "a count, a sum or a gong's number isn't shown as a beat" {
-  game = after_stories(3, each(Night.all))
+  game = investigate(3, each(Night.all)).game
   for line in [
     "compare 2 beats past the crash",
     "compare 7 beats from the gong",
@@ -164,7 +158,7 @@ test "a count, a sum or a gong's number isn't shown as a beat" {
 test "a hard night gives the beat once the timing answers have settled it" {
   expect answer(Game(4242, :hard), "compare crash") == not_yet
 
-  var game = after_stories(4242, :hard)
+  var game = investigate(4242, :hard).game
   expect game.respond("compare parasol") == not_yet
   expect game.respond("ask sri when the parasol sprang open").ends_with("Two questions left.")
   expect game.respond("compare parasol") == not_yet
@@ -181,7 +175,7 @@ test "a hard night gives the beat once the timing answers have settled it" {
 }
 
 test "wasting the three questions doesn't earn the beat" {
-  var game = after_stories(4242, :hard)
+  var game = investigate(4242, :hard).game
   for thing in ["pot", "crash", "sandal"] { _ = game.respond("ask karto when the {thing}") }
   expect answer(game, "notes").ends_with("No questions left.")
   expect game.respond("compare parasol") == not_yet
@@ -196,7 +190,7 @@ test "even an answer that's right on a note gives no beat without the stories" {
 // Compares at every event. `truth` is the seed's ordinary night, whose stories give the beats.
 fn check_events(game: Game, truth: Dossier, is_known: Bool) {
   var played = copy game
-  for thing in truth.stories.values().map(story => subject_of(story)) + ["pot"] {
+  for thing in truth.subjects() + ["pot"] {
     subject = if thing == "pot" { subject_of(truth.stories["Darmo"]) } else { thing }
     beat = truth.beat_of("the {subject}")
     for names in ["", "joko sri"] {
@@ -216,23 +210,21 @@ fn check_events(game: Game, truth: Dossier, is_known: Bool) {
 
 test "every event is compared on the beat that the stories give, and nothing changes" (seed: u64) {
   set_time_limit(120s)
-  var game = Game(seed)
-  truth = investigate(edit game)
-  check_events(game, truth, true)
+  Investigation { game, dossier } = investigate(seed)
+  check_events(game, dossier, true)
 }
 
 test "after any timing questions, a hard night gives the beats just if one bump fits" (
   seed: u64,
-  choices: [(u8, u8); 3],
+  choices: [Choice; 3],
 ) {
   set_time_limit(120s)
-  var usual = Game(seed), game = Game(seed, :hard), clues = List<Clue>()
-  truth = investigate(edit usual)
-  heard = investigate(edit game)
+  truth = investigate(seed).dossier
+  Investigation { game: start, dossier: heard } = investigate(seed, :hard)
+  var game = copy start, clues = List<Clue>()
   check_events(game, truth, false)
-  for (who, what) in choices {
-    line = "ask {heard.players[who % 6].name} when {subject_of(heard.stories.values()[what % 8])}"
-    clues.push(read_clue(heard, flat(game.respond(line))))
+  for choice in choices {
+    clues.push(ask_when(edit game, heard, choice))
     check_events(game, truth, fitting(heard, clues).size == 1)
   }
 }

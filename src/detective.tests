@@ -1,17 +1,15 @@
 // A detective who knows nothing but what the game prints. It reads the map, questions everybody and
 // does its own arithmetic, without calling any of the game's.
-import ./dossier { flat, investigate, row_of, shown }
+import ./dossier { Investigation, answer, flat, investigate, row_of, shown }
 import ./ending { check_mishaps }
-import ./game { Game }
 
 // Finds the culprit from the testimony, and checks the game's own tables and story on the way.
 fn solve(seed: u64) {
-  var game = Game(seed)
-  dossier = investigate(edit game)
+  Investigation { game, dossier } = investigate(seed)
   found = dossier.finding()
-  paced = game.respond("pace {found.dish.snack} {found.prop}")
-  compared = game.respond("compare {found.beat}")
-  ending = game.respond("I accuse {dossier.culprit(found).name}!")
+  paced = answer(game, "pace {found.dish.snack} {found.prop}")
+  compared = answer(game, "compare {found.beat}")
+  ending = answer(game, "I accuse {dossier.culprit(found).name}!")
   expect ending.contains("SOLVED, with no hints and no mistakes")
 
   for player in dossier.players {

@@ -1,6 +1,7 @@
 // What a detective can gather from the game's printed words, and the arithmetic that follows from
 // it. None of this calls the game's own arithmetic, or looks at its mystery.
 import ./game { Game }
+import ./night { Night }
 
 // `notes` are beats of each cycle, and `joins` are the beats of the piece on which everybody plays.
 pub data Player { name: Text, instrument: Text, notes: List<Int>, joins: List<Int>, stride: Int }
@@ -17,6 +18,9 @@ pub data Dossier {
   menu: List<MenuItem>,
   stories: Map<Text, Text>,  // by witness
 }
+
+// A game in which every story has been heard, and what was gathered from it.
+pub data Investigation { game: Game, dossier: Dossier }
 
 // The errand that the testimony points to.
 pub data Finding { dish: MenuItem, prop: Text, beat: Int }
@@ -52,6 +56,12 @@ pub fn number(name: Str) -> Int {
 pub fn reply(game: Game, line: Str) -> Text { flat(answer(game, line)) }
 
 pub fn answer(take game: Game, line: Str) -> Text { game.respond(line) }
+
+// Splits a reply at its blank lines, and checks that it fits the terminal.
+pub fn blocks_of(text: Str) -> List<Text> {
+  expect text.lines().all(line => line.size < 80)
+  text.split_text("\n\n").map(block => Text(block))
+}
 
 pub fn row_of(table: Str, name: Str) -> Text {
   flat(table.lines().last_where(line => line.starts_with(name)) else panic("no row for {name}"))
@@ -93,25 +103,30 @@ fn read_menu(edit game: Game) -> List<MenuItem> {
   })
 }
 
-// Reads the map and the tempo, tries the snacks, and questions everybody.
-pub fn investigate(edit game: Game) -> Dossier {
+// Starts a game, reads the map and the tempo, tries the snacks, and questions everybody.
+pub fn investigate(seed: u64, night: Night = :ordinary) -> Investigation {
+  var game = Game(seed, night)
   players = read_players(edit game)
   var stories = Map<Text, Text>()
   for name in players.map(player => player.name) + ["Tari", "Darmo"] {
     stories[name] = flat(game.respond("{name}, what did you hear?"))
   }
 
-  Dossier {
+  dossier = Dossier {
     players,
     times: read_times(edit game),
     map: game.respond("map"),
     menu: read_menu(edit game),
     stories,
   }
+
+  Investigation { game, dossier }
 }
 
 // Returns what a story tells of, such as "stool" or "sandal".
 pub fn subject_of(story: Str) -> Text { word(after(story, ". The "), 0) }
+
+pub fn Dossier.subjects(self) -> List<Text> { @stories.values().map(story => subject_of(story)) }
 
 pub fn Dossier.witness_to(self, thing: Str) -> Text? {
   @stories.keys().first_where(name => subject_of(@stories[name]) == thing)

@@ -1,7 +1,7 @@
 // Checks the closing scenes against what the detective was told during the game.
 import ./dossier {
-  Dossier, Finding, Player, Row, after, answer, between, flat, investigate, number, reply,
-  retold_rows, shown, subject_of, tenths,
+  Dossier, Finding, Investigation, Player, Row, after, answer, between, blocks_of, flat,
+  investigate, number, reply, retold_rows, shown, subject_of, tenths,
 }
 import ./game { Game }
 
@@ -147,7 +147,7 @@ fn alibi_with_remark(player: Player, dossier: Dossier, found: Finding) -> Text {
 }
 
 fn check_proof(ending: Str, dossier: Dossier, found: Finding) {
-  blocks = after(ending, "HOW IT'S PROVED\n\n").split_text("\n\n").list()
+  blocks = blocks_of(after(ending, "HOW IT'S PROVED\n\n"))
   expect flat(blocks[0])
     == "It began with the {found.prop}, and the {found.dish.trace} on that came from the "
       + "{found.dish.snack}. As for when:"
@@ -200,7 +200,7 @@ fn check_verdicts(game: Game, dossier: Dossier, found: Finding) {
 fn check_hints(take game: Game, ending: Str, dossier: Dossier, found: Finding) {
   method = flat(game.respond("hint"))
   errand = flat(game.respond("hint"))
-  [reckoning, advice] = game.respond("hint").split_text("\n\n").map(block => Text(block)) else {
+  [reckoning, advice] = blocks_of(game.respond("hint")) else {
     panic("the last hint has two parts")
   }
 
@@ -212,8 +212,7 @@ fn check_hints(take game: Game, ending: Str, dossier: Dossier, found: Finding) {
 }
 
 fn check_ending(seed: u64) {
-  var game = Game(seed)
-  dossier = investigate(edit game)
+  Investigation { game, dossier } = investigate(seed)
   found = dossier.finding()
   ending = answer(game, "give up")
   check_retelling(ending, dossier, found)

@@ -1,4 +1,4 @@
-import ./dossier
+import ./dossier { Investigation, investigate }
 import ./staging { Accident, Happening }
 
 fn reply(seed: u64, line: Str) -> Text {
@@ -148,8 +148,7 @@ test "any two words get an answer that fits the terminal" (seed: u64) {
 
 // The claims about statements stop short of their words, which this carries them on to.
 test "the words of each statement give the true beat and cause, even the gecko's" (seed: u64) {
-  var game = Game(seed)
-  heard = dossier.investigate(edit game)
+  Investigation { game, dossier: heard } = investigate(seed)
   Accident { incident, chain, happenings } = game.mystery.accident
   for Happening { event, beat } in happenings {
     thing = match event {

@@ -1,24 +1,14 @@
 // Plays hard nights by what's printed. The truth comes from the same seed's ordinary night.
 import ./dossier {
-  Dossier, after, answer, between, flat, investigate, number, reply, subject_of, word,
+  Dossier, Investigation, after, answer, between, blocks_of, flat, investigate, number, reply, word,
 }
 import ./game { Game }
-import ./hard_dossier { Clue, delay_of, fitting, numbers_in, read_clue }
-
-fn usual_night(seed: u64) -> Dossier {
-  var game = Game(seed)
-  investigate(edit game)
-}
-
-fn things_in(dossier: Dossier) -> List<Text> {
-  dossier.stories.values().map(story => subject_of(story))
-}
+import ./hard_dossier { Choice, Clue, ask_when, delay_of, fitting, numbers_in, read_clue }
 
 fn check_answers(seed: u64) {
-  truth = usual_night(seed)
-  var game = Game(seed, :hard)
-  heard = investigate(edit game)
-  for thing in things_in(heard) {
+  truth = investigate(seed).dossier
+  Investigation { game, dossier: heard } = investigate(seed, :hard)
+  for thing in heard.subjects() {
     beat = truth.beat_of("the {thing}")
     expect truth.finding().beat + delay_of(heard, thing) == beat
     for player in heard.players {
@@ -91,12 +81,10 @@ fn check_proof(proof_text: Str, heard: Dossier, clues: [Clue]) {
   }
 }
 
-fn blocks_of(ending: Str) -> List<Text> { ending.split_text("\n\n").map(block => Text(block)) }
-
 fn solve(seed: u64) {
-  truth = usual_night(seed)
-  var game = Game(seed, :hard), clues = List<Clue>()
-  heard = investigate(edit game)
+  truth = investigate(seed).dossier
+  Investigation { game: start, dossier: heard } = investigate(seed, :hard)
+  var game = copy start, clues = List<Clue>()
   expect follow_hints(edit game, heard, edit clues) == [truth.finding().beat]
 
   // All but the proof of the beat is as on the ordinary night, whose ending has its own tests.
@@ -121,15 +109,12 @@ test "and does so on each of the first 300 hard nights" {
 
 test "after any questions of my own, the hints list just the beats that fit" (
   seed: u64,
-  choices: [(u8, u8); 3],
+  choices: [Choice; 3],
 ) {
   set_time_limit(120s)
-  var game = Game(seed, :hard), clues = List<Clue>()
-  heard = investigate(edit game)
-  for (who, what) in choices[..each(1..=3)] {
-    line = "ask {heard.players[who % 6].name} when {things_in(heard)[what % 8]}"
-    clues.push_unique(read_clue(heard, flat(game.respond(line))))
-  }
+  Investigation { game: start, dossier: heard } = investigate(seed, :hard)
+  var game = copy start, clues = List<Clue>()
+  for choice in choices[..each(1..=3)] { clues.push_unique(ask_when(edit game, heard, choice)) }
 
-  expect follow_hints(edit game, heard, edit clues).has(usual_night(seed).finding().beat)
+  expect follow_hints(edit game, heard, edit clues).has(investigate(seed).dossier.finding().beat)
 }

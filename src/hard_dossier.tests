@@ -1,6 +1,7 @@
 // What a detective can make of a hard night's printed words. Like the dossier, it calls none of the
 // game's own arithmetic.
-import ./dossier { Dossier, Player, after, between, number, subject_of, word }
+import ./dossier { Dossier, Player, after, between, flat, number, word }
+import ./game { Game }
 
 // A timing answer, such as "The crash came right on the third big gong."
 pub data Clue { player: Player, sentence: Text }
@@ -10,6 +11,16 @@ pub fn read_clue(dossier: Dossier, text: Str) -> Clue {
   player = dossier.players.first_where(player => text.cut(':').0.ends_with(player.name))
     else panic("no suspect said: {text}")
   Clue { player, sentence: "The {between(text, "The ", ".")}." }
+}
+
+// A suspect and an event, as a test generates them.
+pub type Choice = (u8, u8)
+
+// Puts the chosen timing question, and reads its answer.
+pub fn ask_when(edit game: Game, heard: Dossier, choice: Choice) -> Clue {
+  (who, what) = choice
+  line = "ask {heard.players[who % 6].name} when {heard.subjects()[what % 8]}"
+  read_clue(heard, flat(game.respond(line)))
 }
 
 // Returns how many beats after the bump the stories put this thing.
@@ -53,8 +64,8 @@ pub fn Clue.allows(self, beat: Int) -> Bool {
 // Lists the beats that the bump could have come on.
 pub fn fitting(dossier: Dossier, clues: [Clue]) -> List<Int> {
   var beats = List.filled_by(81, beat => beat)
-  for _, story in dossier.stories {
-    delay = delay_of(dossier, subject_of(story))
+  for thing in dossier.subjects() {
+    delay = delay_of(dossier, thing)
     beats.retain(bump => 0 <= bump + delay <= 80)
   }
 

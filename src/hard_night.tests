@@ -395,8 +395,7 @@ test "whoever answers a timing question has spoken last, and a fourth changes no
 
 // On beat 18 only Wulan had time, and she's innocent.
 test "with several beats and no question left, the last hint says to try them all" {
-  var game = Game(21, :hard)
-  _ = investigate(edit game)
+  var game = investigate(21, :hard).game
   for line in ["sri when parasol", "ratna when parasol", "wulan when pot"] {
     _ = game.respond("ask {line}")
   }

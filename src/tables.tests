@@ -1,14 +1,9 @@
 // Checks every figure that `tempo`, `compare` and `pace` print, whatever they're asked about.
 import ./dossier {
-  Dossier, MenuItem, Player, after, answer, between, flat, investigate, number, reply, row_of,
-  shown, tenths, word,
+  Dossier, Investigation, MenuItem, Player, after, answer, blocks_of, flat, investigate, shown,
+  tenths, word,
 }
 import ./game { Game }
-
-fn blocks_of(text: Str) -> List<Text> {
-  expect text.lines().all(line => line.size < 80)
-  text.split_text("\n\n").map(block => Text(block))
-}
 
 // The figures end under the ends of their headings.
 fn is_aligned(table: Str) -> Bool { Set.of(table.lines().map(line => line.size)).size == 1 }
@@ -144,8 +139,7 @@ fn check_errand(game: Game, dossier: Dossier, dish: MenuItem, prop: Str) {
 }
 
 fn check_tables(seed: u64) {
-  var game = Game(seed)
-  dossier = investigate(edit game)
+  Investigation { game, dossier } = investigate(seed)
   check_tempo(game, dossier)
   check_cycle(game, dossier)
   for beat in 1..=80 { check_around(game, dossier, beat) }
