@@ -1,6 +1,6 @@
+import ./dossier { flat }
 import ./music { Part }
-
-fn tempo() -> Tempo { Tempo { lengths: [24, 20, 16, 13, 10, 8, 6, 5, 4, 3] } }
+import ./samples { sample_tempo }
 
 fn sri() -> Suspect {
   Suspect { person: :sri, seat: Spot { x: 2, y: 2 }, part: Part.of(".......o.......o") }
@@ -9,9 +9,7 @@ fn sri() -> Suspect {
 fn satay() -> Dish { Dish { snack: :satay, spot: Spot { x: 0, y: 5 } } }
 fn stool() -> Furniture { Furniture { prop: :stool, spot: Spot { x: 0, y: 1 } } }
 
-fn has_row(chart: Str, words: Str) -> Bool {
-  chart.lines().any(line => line.words().list().join(" ") == words)
-}
+fn has_row(chart: Str, words: Str) -> Bool { chart.lines().any(line => flat(line) == words) }
 
 test "an errand's legs add up to the figures in the table" {
   legs = errand([sri()], satay(), stool())
@@ -25,19 +23,19 @@ test "an errand's legs add up to the figures in the table" {
 }
 
 test "the same rest is shorter each time it comes round" {
-  chart = parts([sri()], tempo())
+  chart = parts([sri()], sample_tempo())
   expect has_row(chart, "Sri kenong . . . . . . . o . . . . . . . o")
   expect has_row(chart, "Sri kenong 8 19.2s 12.8s 8.0s 4.8s")
 }
 
 test "free time is counted from the last note and to the next" {
-  expect has_row(parts_around([sri()], tempo(), 37), "Sri kenong 32 5.0s 40 3.0s")
-  expect has_row(parts_around([sri()], tempo(), 40), "Sri kenong 40 0.0s 40 0.0s")
-  expect has_row(parts_around([sri()], tempo(), 1), "Sri kenong 0 2.4s 8 16.8s")
+  expect has_row(parts_around([sri()], sample_tempo(), 37), "Sri kenong 32 5.0s 40 3.0s")
+  expect has_row(parts_around([sri()], sample_tempo(), 40), "Sri kenong 40 0.0s 40 0.0s")
+  expect has_row(parts_around([sri()], sample_tempo(), 1), "Sri kenong 0 2.4s 8 16.8s")
 }
 
 test "the pointer stands under its beat" {
-  lines = parts_around([sri()], tempo(), each(8, 40, 80)).lines().map(line => Text(line))
+  lines = parts_around([sri()], sample_tempo(), each(8, 40, 80)).lines().map(line => Text(line))
   column = lines[5].find('^') else panic("there's a pointer")
   expect lines[4][column] == 'o'
 }

@@ -1,16 +1,12 @@
-import ./dossier { Investigation, investigate }
+import ./dossier { Investigation, flat, investigate, reply }
 import ./staging { Accident, Happening }
-
-fn reply(seed: u64, line: Str) -> Text {
-  var game = Game(seed)
-  game.respond(line).words().list().join(" ")
-}
 
 test "a witness tells their story, and anybody else says whom to ask" (seed: u64) {
   said = Game(seed).mystery.statements.first_where(said => said.event == :fall(:ladder))
     else panic("the ladder always falls")
-  expect reply(seed, "ask {said.witness.name} about the ladder").contains("The ladder came down")
-  expect reply(seed, "ask tari about the ladder")
+  expect reply(Game(seed), "ask {said.witness.name} about the ladder")
+    .contains("The ladder came down")
+  expect reply(Game(seed), "ask tari about the ladder")
     == "Bu Tari: \"{said.witness.full_name()} is the one to ask about that.\""
 }
 
@@ -23,28 +19,30 @@ test "a question that names nobody goes to whoever spoke last" {
 }
 
 test "people and things that aren't there are said not to be" {
-  expect reply(3, each("ask harjo", "ask sri about harjo")).starts_with("Pak Harjo couldn't come")
-  expect reply(3, "look at the melon").starts_with("There's no melon")
-  expect reply(3, "ask sri about lemper").starts_with("Nobody brought lemper")
+  expect reply(Game(3), each("ask harjo", "ask sri about harjo"))
+    .starts_with("Pak Harjo couldn't come")
+  expect reply(Game(3), "look at the melon").starts_with("There's no melon")
+  expect reply(Game(3), "ask sri about lemper").starts_with("Nobody brought lemper")
 }
 
 test "only the furniture that was bumped has a smear" (seed: u64) {
   mystery = Game(seed).mystery
   incident = mystery.accident.incident
   for item in mystery.rehearsal.furniture {
-    expect reply(seed, "look {item.prop.name}").contains("smear of {incident.dish.snack.trace}")
+    expect reply(Game(seed), "look {item.prop.name}")
+        .contains("smear of {incident.dish.snack.trace}")
       == (item == incident.bumped)
   }
 }
 
 test "only tonight's suspects are paced and compared, and only to places in the hall" {
-  expect reply(3, each("pace harjo satay stool", "compare sri harjo"))
+  expect reply(Game(3), each("pace harjo satay stool", "compare sri harjo"))
     .starts_with("Pak Harjo couldn't")
-  expect reply(3, each("pace tari stool", "compare drums 37")).starts_with("Bu Tari was busy")
-  expect reply(3, "pace satay melon").starts_with("There's no melon")
-  expect reply(3, each("pace", "pace sri")) == briefing.puzzled(:bad_route)
-  expect reply(3, "compare sri joko 37").contains("Joko")
-  expect not reply(3, "compare sri joko 37").contains("Karto")
+  expect reply(Game(3), each("pace tari stool", "compare drums 37")).starts_with("Bu Tari was busy")
+  expect reply(Game(3), "pace satay melon").starts_with("There's no melon")
+  expect reply(Game(3), each("pace", "pace sri")) == briefing.puzzled(:bad_route)
+  expect reply(Game(3), "compare sri joko 37").contains("Joko")
+  expect not reply(Game(3), "compare sri joko 37").contains("Karto")
 }
 
 fn innocents(game: Game) -> List<Person> {
@@ -57,10 +55,7 @@ test "accusing the culprit wins, and brings the whole story" (seed: u64) {
   ending = game.respond("accuse {game.mystery.culprit().person.name}")
   expect game.inquest.outcome == :solved
   expect ending.contains("BUMP") and ending.ends_with("You didn't miss a note either.")
-  expect ending.words()
-    .list()
-    .join(" ")
-    .contains("That's beat {game.mystery.accident.incident.beat}.")
+  expect flat(ending).contains("That's beat {game.mystery.accident.incident.beat}.")
 }
 
 test "one mistake is forgiven, even if it's repeated, and a second ends the game" (seed: u64) {
@@ -88,8 +83,9 @@ test "an accusation that makes no sense costs nothing" {
 }
 
 test "giving up tells the story, and quitting doesn't" {
-  expect reply(3, "give up").contains("HOW IT HAPPENED")
-  expect reply(3, "quit") == "The rice pot keeps its secret. To come back to it, run with --seed 3"
+  expect reply(Game(3), "give up").contains("HOW IT HAPPENED")
+  expect reply(Game(3), "quit")
+    == "The rice pot keeps its secret. To come back to it, run with --seed 3"
 }
 
 test "the notebook holds only what has been heard, once each" {
@@ -175,10 +171,10 @@ test "the words of each statement give the true beat and cause, even the gecko's
 
 // Joko, who plays the hanging gongs, did it in mystery 1, and Ratna in mystery 3.
 test "the word 'gong' doesn't always mean Karto" {
-  expect reply(1, "accuse the hanging gong player").starts_with("You name Mas Joko.")
-  expect reply(3, "I accuse Ratna of leaving before the second gong")
+  expect reply(Game(1), "accuse the hanging gong player").starts_with("You name Mas Joko.")
+  expect reply(Game(3), "I accuse Ratna of leaving before the second gong")
     .starts_with("You name Mbak Ratna.")
-  expect reply(3, "After the third gong, what did you hear, Sri?").starts_with("Bu Sri")
+  expect reply(Game(3), "After the third gong, what did you hear, Sri?").starts_with("Bu Sri")
 }
 
 test "an accusation that's only half understood doesn't blame whoever it mentions" {
@@ -206,20 +202,21 @@ test "a foreign word, or one for another player's instrument, isn't skipped in a
 
 // In mystery 3 Bu Tari says that the crash came then, which is beat 55.
 test "a count of beats isn't taken for the number of a beat" {
-  expect reply(3, "compare 7 beats after the third big gong") == briefing.puzzled(:bad_beat)
+  expect reply(Game(3), "compare 7 beats after the third big gong") == briefing.puzzled(:bad_beat)
 }
 
 test "a question reaches the witness that it's put to" {
-  expect reply(3, "What do you know about the ladder, Ratna?").contains("The ladder came down")
-  expect reply(3, "Did Joko leave, Sri?").starts_with("Bu Sri")
-  expect reply(3, "Tell me all about the plank").starts_with("Ki Darmo")
+  expect reply(Game(3), "What do you know about the ladder, Ratna?")
+    .contains("The ladder came down")
+  expect reply(Game(3), "Did Joko leave, Sri?").starts_with("Bu Sri")
+  expect reply(Game(3), "Tell me all about the plank").starts_with("Ki Darmo")
 }
 
 test "a note that compare shows outside a player's part has been explained" {
-  expect reply(3, "ask joko about his part").contains("I play on beat 12.")
-  expect reply(3, "compare joko 79").ends_with("Joko kempul 76 0.9s 80 0.3s")
-  expect reply(3, "compare karto 3").contains("Karto gong 0 7.2s 16")
-  expect reply(3, "help").contains("beats 0 and 80")
+  expect reply(Game(3), "ask joko about his part").contains("I play on beat 12.")
+  expect reply(Game(3), "compare joko 79").ends_with("Joko kempul 76 0.9s 80 0.3s")
+  expect reply(Game(3), "compare karto 3").contains("Karto gong 0 7.2s 16")
+  expect reply(Game(3), "help").contains("beats 0 and 80")
 }
 
 // Mystery 3 has klepon, and no krupuk.
@@ -232,7 +229,9 @@ test "rice balls are the klepon and rice crackers the krupuk, but rice is the po
     ("compare rice crackers", "compare", "They hum their parts"),
     ("look rice", "look pot", "The rice pot sits upright"),
   )
-  expect reply(3, line) == reply(3, plain) and reply(3, line).starts_with(opening)
+  expect reply(Game(3), line) == reply(Game(3), plain) and reply(Game(3), line).starts_with(opening)
 }
 
-test "the lamp can be looked at" { expect reply(3, "look at the lamp").contains("lamp lights") }
+test "the lamp can be looked at" {
+  expect reply(Game(3), "look at the lamp").contains("lamp lights")
+}

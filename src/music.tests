@@ -1,4 +1,4 @@
-fn sample_tempo() -> Tempo { Tempo { lengths: [24, 20, 16, 13, 10, 8, 6, 5, 4, 3] } }
+import ./samples { sample_tempo }
 
 test "the drummer quickens right after every eighth beat" {
   tempo = sample_tempo()

@@ -1,5 +1,4 @@
-// Beats 17 to 24 last 1.6s, 25 to 32 last 1.3s, and 33 to 40 last 1.0s.
-fn tempo() -> Tempo { Tempo { lengths: [24, 20, 16, 13, 10, 8, 6, 5, 4, 3] } }
+import ./samples { sample_tempo }
 
 // From the seat at (4, 3), it's 6 paces to the dish, 2 more to the stool, and 6 home.
 fn incident_on(beat: Beat) -> Incident {
@@ -22,27 +21,27 @@ test "an errand is the walk out, the serving, and the walk home" {
 
 test "the same rest is an opportunity early, and an alibi later" {
   ratna = seated(:ratna, ".......o.......o")
-  expect ratna.had_time(tempo(), incident_on(21))
-  expect ratna.had_time(tempo(), incident_on(21 + 16))  // She has exactly the 5.0s and 3.0s.
-  expect not ratna.had_time(tempo(), incident_on(21 + 32))
+  expect ratna.had_time(sample_tempo(), incident_on(21))
+  expect ratna.had_time(sample_tempo(), incident_on(21 + 16))  // She has exactly the 5.0s and 3.0s.
+  expect not ratna.had_time(sample_tempo(), incident_on(21 + 32))
 }
 
 test "a long rest is no use if the bump comes at its very start or end" {
   ratna = seated(:ratna, "o")
-  expect not ratna.had_time(tempo(), incident_on(each(17, 18, 20, 31, 32, 33)))
-  expect ratna.had_time(tempo(), incident_on(each(21, 30)))
+  expect not ratna.had_time(sample_tempo(), incident_on(each(17, 18, 20, 31, 32, 33)))
+  expect ratna.had_time(sample_tempo(), incident_on(each(21, 30)))
 }
 
 test "the margin is the time to spare on the tighter side of the bump" {
   ratna = seated(:ratna, ".......o.......o")  // She needs 5.0s before it, and 3.0s after.
-  expect ratna.margin(tempo(), incident_on(20)) == 4 * 16 - 50
-  expect ratna.margin(tempo(), incident_on(22)) == 2 * 16 - 30
-  expect ratna.margin(tempo(), incident_on(23)) == 16 - 30
-  expect ratna.margin(tempo(), incident_on(24)) == -50
+  expect ratna.margin(sample_tempo(), incident_on(20)) == 4 * 16 - 50
+  expect ratna.margin(sample_tempo(), incident_on(22)) == 2 * 16 - 30
+  expect ratna.margin(sample_tempo(), incident_on(23)) == 16 - 30
+  expect ratna.margin(sample_tempo(), incident_on(24)) == -50
 }
 
 fn who_had_time(suspects: [Suspect]) -> Int? {
-  rehearsal = Rehearsal { tempo: tempo(), suspects, dishes: [], furniture: [] }
+  rehearsal = Rehearsal { tempo: sample_tempo(), suspects, dishes: [], furniture: [] }
   rehearsal.only_one_with_time(incident_on(24))
 }
 
