@@ -2,13 +2,11 @@
 import ./music { seconds }
 import ./mystery { Mystery, clear_margin, is_saved_by_tempo }
 import ./page
+import ./reckoning
 import ./rehearsal { Suspect }
 import ./retelling
-import ./scenery
 import ./speech
-import ./testimony
 import ./troupe { Person }
-import ./walkthrough { Walkthrough }
 
 table confession(person: Person) -> Str {
   :karto          => "Sixty years I have sat through that rest, wondering what it was for."
@@ -49,46 +47,6 @@ pub fn rebuttal(mystery: Mystery, accused: Suspect) -> Text {
   )
 }
 
-// Follows the testimony from the music to the beat of the bump.
-pub fn reckoning(mystery: Mystery) -> Text {
-  bump = mystery.accident.incident.bumped.prop
-  steps = testimony.trail(mystery.statements, :fall(bump)) else panic("each mystery has a trail")
-  anchor = steps[steps.size - 1].landmark
-  var beat =
-    testimony.beat_in_music(mystery.rehearsal, anchor) else panic("each mystery has a trail")
-  start = "{page.capitalized(speech.landmark_name(anchor))} is beat {beat}."
-  var lines: List<Text> = [page.hanging("  ", start)]
-  for step in reverse steps {
-    beat += step.offset
-    label = "  {"{step.witness.called}:".pad_end(8)}"
-    lines.push(page.hanging(label, "{speech.timing(step)} That's beat {beat}."))
-  }
-
-  page.rows(lines)
-}
-
-// Narrows a hard night's beats down to one.
-fn questioning(mystery: Mystery) -> Text {
-  Walkthrough { start, steps } = Walkthrough(mystery)
-  var lines: List<Text> = [
-    "  The stories allow a bump on any beat from {start.first} to {start.last}.",
-  ]
-  for step in steps {
-    name = step.question.player.person.called
-    event = scenery.clause(step.question.event)
-    lines.push(
-      page.hanging(
-        "  ",
-        "Ask {name} when {event}, {speech.relation(step.question.delay)} the bump.",
-      )
-    )
-    answer = "{speech.placed(step.said)} That leaves {speech.beats_in(step.left)}."
-    lines.push(page.hanging("  {"{name}:".pad_end(8)}", answer))
-  }
-
-  page.rows(lines)
-}
-
 fn alibi_row(mystery: Mystery, suspect: Suspect) -> Text {
   remark = if suspect == mystery.culprit() {
     " One gong later, the drum would have made it impossible."
@@ -115,7 +73,11 @@ pub fn solution(mystery: Mystery) -> Text {
       "It began with the {incident.bumped.prop.name}, and the {snack.trace} on that came from the "
         + "{snack.name}. As for when:"
     ),
-    if mystery.night == :hard { questioning(mystery) } else { reckoning(mystery) },
+    if mystery.night == :hard {
+      reckoning.by_questions(mystery)
+    } else {
+      reckoning.by_stories(mystery)
+    },
     page.rows((innocents + [culprit]).map(suspect => alibi_row(mystery, suspect))),
     page.paragraph(
       "{culprit.person.full_name()} is sentenced to wash forty plates, and everybody helps. The "

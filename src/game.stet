@@ -4,6 +4,7 @@ import ./charts
 import ./command { Command }
 import ./finale
 import ./floor_plan
+import ./hints { Hints }
 import ./inquest { Inquest }
 import ./interview
 import ./music { Beat }
@@ -25,6 +26,7 @@ pub type Game {
   inquest: Inquest,
   speaker: Person = troupe.puppeteer,  // who answers a question that names nobody
   notebook: Notebook = Notebook(),
+  hints: Hints = Hints(),
 }
   claim @inquest.culprit == @mystery.culprit().person and @inquest.night == @mystery.night
   // Whoever wins by being named is the one suspect who had time.
@@ -165,7 +167,7 @@ fn Game.accuse(edit self, person: Person) -> Text {
     :guilty => page.blocks([
       finale.caught(person),
       finale.solution(@mystery),
-      finale.send_off(@inquest.cleared is none and not @notebook.has_had_hint),
+      finale.send_off(@inquest.cleared is none and not @hints.were_used),
     ])
     :cleared => page.blocks([finale.rebuttal(@mystery, accused), "You may accuse once more."])
     :cleared_already => "{person.full_name()} has been cleared, and is still drinking the tea."
@@ -227,14 +229,15 @@ fn Game.obey(edit self, typed: Command) -> Text {
   // Comparing uses nothing up, and leaves the notes as they were.
   claim if typed is :compare(_, _) | :compare_when(_, _) { identical(self, old self) }
 
-  // An accusation, or a timing question that has no answer, leaves the notes as they were.
+  // An accusation, or a timing question that has no answer, leaves the notes and hints as they
+  // were.
   claim if typed is :accuse(_)
       or (typed is :ask_when(who, things) and not has_timing_answer(who, things, @mystery)) {
-    @notebook == old @notebook
+    @notebook == old @notebook and @hints == old @hints
   }
 
   // Only asking for a hint counts as one.
-  claim @notebook.has_had_hint == (old @notebook.has_had_hint or typed == :hint)
+  claim @hints.were_used == (old @hints.were_used or typed == :hint)
 
   // Only a timing question can use one up, and no answer is ever struck out.
   claim @notebook.placings == old @notebook.placings
@@ -256,7 +259,7 @@ fn Game.obey(edit self, typed: Command) -> Text {
     :compare(who, at) => @compare(who, at)
     :compare_when(who, things) => @compare_when(who, things)
     :notes => @notebook.show(@mystery)
-    :hint => @notebook.hint(@mystery)
+    :hint => @hints.give(@notebook, @mystery)
     :accuse(person) => @accuse(person)
     :give_up => @give_up()
     :quit => @quit()

@@ -1,3 +1,4 @@
+import ./hints { Hints }
 import ./interview
 import ./notebook { Notebook }
 import ./props { Prop, Snack }
@@ -132,14 +133,15 @@ fn all_that_is_free(mystery: Mystery) -> List<Text> {
     + Snack.all.map(snack => Topic.snack(snack))
     + Person.all.map(person => Topic.person(person))
 
-  var told = topics.map(topic => interview.look(mystery, topic)), notes = Notebook()
+  var told = topics.map(topic => interview.look(mystery, topic))
+  var notes = Notebook(), hints = Hints()
   for person in Person.all.filter(person => mystery.rehearsal.is_present(person)) {
     told.append(topics.map(topic => interview.answer(mystery, person, topic).text))
-    told.push(notes.hint(mystery))
+    told.push(hints.give(notes, mystery))
     notes.record(person)
   }
 
-  for _ in 0..4 { told.push(notes.hint(mystery)) }
+  for _ in 0..4 { told.push(hints.give(notes, mystery)) }
   for happening in mystery.accident.happenings {
     if notes.beat_of(mystery, happening.event) is some(beat) { told.push("{beat}") }
   }

@@ -1,12 +1,10 @@
-// What the detective has heard, and help with what to do next.
-import ./finale
+// What the detective has heard, and what that gives away.
 import ./interview
 import ./music { Beat }
 import ./mystery { Mystery }
 import ./narrowing { Search, is_within_piece, still_fits }
 import ./page
 import ./placing { Placing, max_questions }
-import ./scenery
 import ./speech
 import ./staging { Accident, Event }
 import ./testimony { happened_on }
@@ -15,12 +13,8 @@ import ./troupe { Person }
 pub type Notebook {
   heard: List<Person> = [],
   pub readonly placings: List<Placing> = [],  // the timing answers, in the order asked
-  next_hint: Hint = :method,
-  pub readonly has_had_hint: Bool = false,
 }
   claim @placings.size <= 3
-
-type Hint = method | errand | beat
 
 pub fn Notebook.new() -> Notebook { Notebook {} }
 
@@ -47,7 +41,7 @@ spec fn Notebook.has_every_story(self, mystery: Mystery) -> Bool {
 }
 
 // They're listed in the troupe's order, since the statements' own order ends with the bump.
-fn Notebook.unheard(self, mystery: Mystery) -> List<Text> {
+pub fn Notebook.unheard(self, mystery: Mystery) -> List<Text> {
   claim result.is_empty() == @has_every_story(mystery)
 
   people = Person.all.filter(person => mystery.rehearsal.is_present(person))
@@ -93,7 +87,7 @@ pub spec fn Notebook.gives_beats(self, mystery: Mystery) -> Bool {
 }
 
 // Returns what a hard night's stories and timing answers leave open.
-fn Notebook.search(self, mystery: Mystery) -> Search {
+pub fn Notebook.search(self, mystery: Mystery) -> Search {
   require mystery.night == :hard
   proved require @is_about(mystery)
   claim result.is_about(mystery.rehearsal, mystery.accident)
@@ -130,75 +124,4 @@ pub fn Notebook.beat_of(self, mystery: Mystery, event: Event) -> Beat? {
   }
 
   mystery.accident.beat_of(event)
-}
-
-// The last hint of a hard night. It goes by the stories and answers, and can't see the true beat.
-fn Notebook.timing_hint(self, search: Search, errand: Str) -> Text {
-  window = search.window
-  if window.size() > 1 and @questions_left() > 0 {
-    question = search.suggest(@questions_left())
-    return "Your notes still allow more than one beat for the bump.\n"
-      + "Try: ask {question.player.person.name} when {scenery.clause(question.event)}"
-  }
-
-  advice = if window.size() == 1 {
-    "Only one player HAD what the errand NEEDS, both before and after. Try:"
-  } else {
-    "On the true beat, only one player HAD what the errand NEEDS. But a wrong beat can single out "
-      + "an innocent player, so try them all before you accuse:"
-  }
-
-  comparisons = List.filled_by(window.size(), at => "  compare {window.first + at}")
-  page.blocks([
-    page.paragraph("For the bump, your notes leave {speech.beats_in(window)}."),
-    page.rows([page.paragraph(advice), "  pace {errand}"] + comparisons),
-  ])
-}
-
-// Each hint gives away more than the last, but none names the culprit.
-pub fn Notebook.hint(edit self, mystery: Mystery) -> Text {
-  proved require @is_about(mystery)
-
-  @has_had_hint = true
-  unheard = @unheard(mystery)
-  if unheard.first() is some(name) {
-    return page.paragraph(
-      "Everybody heard something, and you haven't yet asked {page.listed(unheard)}. "
-        + "Try: ask {name.lower_ascii()}"
-    )
-  }
-
-  incident = mystery.accident.incident
-  snack = incident.dish.snack.name
-  prop = incident.bumped.prop.name
-  match @next_hint {
-    :method => {
-      @next_hint = :errand
-      page.paragraph(
-        "Never mind who was resting at the crash: by then it was all up to the furniture. Find the "
-          + "one thing in your notes that was bumped by hand, and look for a snack to match its smear."
-      )
-    }
-    :errand => {
-      @next_hint = :beat
-      method = match mystery.night {
-        :ordinary =>
-          "follow the {prop} through your notes until you reach a gong or a note, and count "
-            + "from there."
-        :hard =>
-          "count from the {prop} to each other event in your notes. An answer about when any "
-            + "of them came is then a clue to the bump too."
-      }
-
-      page.paragraph(
-        "The errand was to the {snack}, and home by way of the {prop}. To find its beat, {method}"
-      )
-    }
-    :beat if mystery.night == :hard => @timing_hint(@search(mystery), "{snack} {prop}")
-    :beat => page.blocks([
-      finale.reckoning(mystery),
-      "Only one player HAD what the errand NEEDS, both before and after. Try:\n"
-        + "  pace {snack} {prop}\n  compare {incident.beat}",
-    ])
-  }
 }
