@@ -1,5 +1,4 @@
 // What the game says in its own voice.
-import ./command { Muddle }
 import ./music
 import ./night { Night }
 import ./page
@@ -99,18 +98,4 @@ pub fn help(night: Night) -> Text {
   var parts: List<Text> = [commands(night), counting(night)]
   if night == :hard { parts.push(page.paragraph(timing_rules)) }
   page.blocks(parts)
-}
-
-pub const closing_time: Str = "The caretaker is jingling his keys. There's no time for another."
-pub const one_event_only: Str = "Name one beat or one event, as in: compare crash"
-pub const beat_unknown: Str = "Your notes don't give that beat yet. Try: hint"
-
-pub table puzzled(muddle: Muddle) -> Str {
-  :not_understood   => "The troupe looks at you politely. Try: ask sri. Or type help."
-  :everyone_at_once => "Eight people answer at once, in perfect rhythm. Ask one at a time."
-  :bad_beat         => "Give one beat from 1 to 80. Five beats after the second gong is: compare 37"
-  :bad_route        => "Name one snack, one piece of furniture, or both, as in: pace satay stool"
-  :bad_accusation   => "Name just one player, and nothing else, as in: accuse sri"
-  :bad_timing       => "Name one suspect and one event, as in: ask sri when the crash came"
-  :buried_command   => "Put the command first, as in: accuse sri"
 }

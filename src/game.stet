@@ -14,6 +14,7 @@ import ./notebook { Notebook }
 import ./page
 import ./placing { Placing }
 import ./props { Prop, Snack }
+import ./refusals
 import ./rehearsal { Suspect, misses_no_note }
 import ./scenery
 import ./speech
@@ -50,7 +51,7 @@ pub fn Game.opening(self) -> Text { briefing.opening(@seed, @mystery.night, @mys
 
 fn Game.ask(edit self, who: Person?, topic: Topic) -> Text {
   speaker = who else @speaker
-  if scenery.absence(@mystery.rehearsal, :person(speaker)) is some(text) { return text }
+  if refusals.absence(@mystery.rehearsal, :person(speaker)) is some(text) { return text }
 
   @speaker = speaker
   answer = interview.answer(@mystery, speaker, topic)
@@ -60,9 +61,9 @@ fn Game.ask(edit self, who: Person?, topic: Topic) -> Text {
 
 fn Game.ask_when(edit self, speaker: Person, things: [Topic]) -> Text {
   hall = @mystery.rehearsal
-  [event] = interview.events_among(@mystery, things) else return briefing.puzzled(:bad_timing)
-  if scenery.absence(hall, :person(speaker)) is some(text) { return text }
-  if things.filter_map(thing => scenery.absence(hall, thing)).first() is some(text) { return text }
+  [event] = interview.events_among(@mystery, things) else return refusals.puzzled(:bad_timing)
+  if refusals.absence(hall, :person(speaker)) is some(text) { return text }
+  if things.filter_map(thing => refusals.absence(hall, thing)).first() is some(text) { return text }
 
   player = hall.suspect(speaker)
   happening = @mystery.accident.happenings.first_where(happening => happening.event == event)
@@ -71,7 +72,7 @@ fn Game.ask_when(edit self, speaker: Person, things: [Topic]) -> Text {
     (some(_), none) => speech.unmoved(speaker)
     (some(suspect), some(known)) => {
       said = Placing(suspect, event, known.beat)
-      if not @notebook.admit(said) { return briefing.closing_time }
+      if not @notebook.admit(said) { return refusals.closing_time }
       left = speech.questions_left(@notebook.questions_left())
       page.rows([speech.says(speaker, speech.placed(said)), left])
     }
@@ -81,13 +82,6 @@ fn Game.ask_when(edit self, speaker: Person, things: [Topic]) -> Text {
   answer
 }
 
-// Says why this person can't be treated as a suspect, if they can't.
-fn Game.exemption(self, person: Person) -> Text? {
-  if @mystery.rehearsal.suspect(person) is not none { return none }
-  scenery.absence(@mystery.rehearsal, :person(person))
-    else "{person.full_name()} was busy on every beat, in full view, and isn't a suspect."
-}
-
 // Naming nobody means everybody.
 fn Game.suspects_among(self, who: [Person]) -> List<Suspect> {
   @mystery.rehearsal.suspects.filter(suspect => who.is_empty() or who.has(suspect.person))
@@ -95,9 +89,9 @@ fn Game.suspects_among(self, who: [Person]) -> List<Suspect> {
 
 fn Game.pace(self, who: [Person], snack: Snack?, prop: Prop?) -> Text {
   hall = @mystery.rehearsal
-  if who.filter_map(person => @exemption(person)).first() is some(text) { return text }
-  if snack is some(named) and scenery.absence(hall, :snack(named)) is some(text) { return text }
-  if prop is some(named) and scenery.absence(hall, :prop(named)) is some(text) { return text }
+  if refusals.exemption(hall, who) is some(text) { return text }
+  if snack is some(named) and refusals.absence(hall, :snack(named)) is some(text) { return text }
+  if prop is some(named) and refusals.absence(hall, :prop(named)) is some(text) { return text }
 
   walkers = @suspects_among(who)
   dish = if snack is some(named) { hall.dish(named) } else { none }
@@ -106,12 +100,12 @@ fn Game.pace(self, who: [Person], snack: Snack?, prop: Prop?) -> Text {
     (some(first), some(second)) => charts.errand(walkers, first, second)
     (some(only), none) => charts.stroll(walkers, only.snack.name, only.spot)
     (none, some(only)) => charts.stroll(walkers, only.prop.name, only.spot)
-    (none, none) => briefing.puzzled(:bad_route)
+    (none, none) => refusals.puzzled(:bad_route)
   }
 }
 
 fn Game.compare(self, who: [Person], at: Beat?) -> Text {
-  if who.filter_map(person => @exemption(person)).first() is some(text) { return text }
+  if refusals.exemption(@mystery.rehearsal, who) is some(text) { return text }
 
   tempo = @mystery.rehearsal.tempo
   beat = at else return charts.parts(@suspects_among(who), tempo)
@@ -131,19 +125,19 @@ fn Game.compare_when(self, who: [Person], things: [Topic]) -> Text {
             @compare(who, happening.beat),
           ])
         } else {
-          briefing.beat_unknown
+          refusals.beat_unknown
         }
     }
   }
 
-  if who.filter_map(person => @exemption(person)).first() is some(text) { return text }
-  [event] = interview.events_among(@mystery, things) else return briefing.one_event_only
+  if refusals.exemption(@mystery.rehearsal, who) is some(text) { return text }
+  [event] = interview.events_among(@mystery, things) else return refusals.one_event_only
   if event is :fall(prop) {
-    if scenery.absence(@mystery.rehearsal, :prop(prop)) is some(text) { return text }
-    if not @mystery.accident.chain.has(prop) { return "The {prop.name} stayed where it was put." }
+    if refusals.absence(@mystery.rehearsal, :prop(prop)) is some(text) { return text }
+    if not @mystery.accident.chain.has(prop) { return refusals.unmoved(prop) }
   }
 
-  beat = @notebook.beat_of(@mystery, event) else return briefing.beat_unknown
+  beat = @notebook.beat_of(@mystery, event) else return refusals.beat_unknown
   prove every happening in @mystery.accident.happenings {
     if happening.event == event { happening.beat == beat }
   }
@@ -160,7 +154,7 @@ fn Game.confession(self) -> Text {
 }
 
 fn Game.accuse(edit self, person: Person) -> Text {
-  if @exemption(person) is some(text) { return text }
+  if refusals.exemption(@mystery.rehearsal, [person]) is some(text) { return text }
 
   accused = @mystery.rehearsal.suspect(person) else panic("whoever isn't exempt is a suspect")
   match @inquest.accuse(person) {
@@ -170,7 +164,7 @@ fn Game.accuse(edit self, person: Person) -> Text {
       finale.send_off(@inquest.cleared is none and not @hints.were_used),
     ])
     :cleared => page.blocks([finale.rebuttal(@mystery, accused), "You may accuse once more."])
-    :cleared_already => "{person.full_name()} has been cleared, and is still drinking the tea."
+    :cleared_already => refusals.cleared_already(person)
     :last_mistake => page.blocks([finale.rebuttal(@mystery, accused), @confession()])
   }
 }
@@ -263,7 +257,7 @@ fn Game.obey(edit self, typed: Command) -> Text {
     :accuse(person) => @accuse(person)
     :give_up => @give_up()
     :quit => @quit()
-    :muddled(muddle) => briefing.puzzled(muddle)
+    :muddled(muddle) => refusals.puzzled(muddle)
   }
 }
 

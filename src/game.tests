@@ -40,7 +40,7 @@ test "only tonight's suspects are paced and compared, and only to places in the 
     .starts_with("Pak Harjo couldn't")
   expect reply(Game(3), each("pace tari stool", "compare drums 37")).starts_with("Bu Tari was busy")
   expect reply(Game(3), "pace satay melon").starts_with("There's no melon")
-  expect reply(Game(3), each("pace", "pace sri")) == briefing.puzzled(:bad_route)
+  expect reply(Game(3), each("pace", "pace sri")) == refusals.puzzled(:bad_route)
   expect reply(Game(3), "compare sri joko 37").contains("Joko")
   expect not reply(Game(3), "compare sri joko 37").contains("Karto")
 }
@@ -180,7 +180,7 @@ test "the word 'gong' doesn't always mean Karto" {
 test "an accusation that's only half understood doesn't blame whoever it mentions" {
   var game = Game(3)
   line = each("accuse Ratan, not Sri", "accuse Sri's neighbor", "accuse Sri or Jokko")
-  expect game.respond(line) == briefing.puzzled(:bad_accusation)
+  expect game.respond(line) == refusals.puzzled(:bad_accusation)
   expect game.inquest == Game(3).inquest
 }
 
@@ -202,7 +202,7 @@ test "a foreign word, or one for another player's instrument, isn't skipped in a
 
 // In mystery 3 Bu Tari says that the crash came then, which is beat 55.
 test "a count of beats isn't taken for the number of a beat" {
-  expect reply(Game(3), "compare 7 beats after the third big gong") == briefing.puzzled(:bad_beat)
+  expect reply(Game(3), "compare 7 beats after the third big gong") == refusals.puzzled(:bad_beat)
 }
 
 test "a question reaches the witness that it's put to" {

@@ -2,6 +2,7 @@
 import ./music { Tempo, seconds }
 import ./mystery { Mystery }
 import ./page
+import ./refusals
 import ./scenery
 import ./speech
 import ./staging { Event }
@@ -21,28 +22,34 @@ fn testify(mystery: Mystery, speaker: Person) -> Answer {
   Answer { text: speech.story(statement_by(mystery, speaker)), has_testified: true }
 }
 
-fn about_event(mystery: Mystery, speaker: Person, event: Event) -> Answer {
+// The pot stands for its throw, which is the last fall of the chain.
+fn event_meant(mystery: Mystery, topic: Topic) -> Event? {
+  match topic {
+    :prop(prop) => :fall(prop)
+    :pot => :fall(mystery.accident.thrower())
+    :crash => :crash
+    :sandal => :sandal
+    :gecko => :gecko
+    else => none
+  }
+}
+
+// Lists each event once.
+pub fn events_among(mystery: Mystery, things: [Topic]) -> List<Event> {
+  var events = List<Event>()
+  for thing in things {
+    if event_meant(mystery, thing) is some(event) { events.push_unique(event) }
+  }
+
+  events
+}
+
+fn about_event(mystery: Mystery, speaker: Person, topic: Topic) -> Answer {
+  event = event_meant(mystery, topic) else panic("the topic is an event")
   statement = mystery.statements.first_where(statement => statement.event == event)
     else return Answer { text: speech.unmoved(speaker) }
   if statement.witness == speaker { return testify(mystery, speaker) }
   Answer { text: speech.referral(speaker, statement.witness) }
-}
-
-// Lists each event once. The pot stands for its throw, which is the last fall of the chain.
-pub fn events_among(mystery: Mystery, things: [Topic]) -> List<Event> {
-  var events = List<Event>()
-  for thing in things {
-    match thing {
-      :prop(prop) => events.push_unique(:fall(prop))
-      :pot => events.push_unique(:fall(mystery.accident.thrower()))
-      :crash => events.push_unique(:crash)
-      :sandal => events.push_unique(:sandal)
-      :gecko => events.push_unique(:gecko)
-      else => {}
-    }
-  }
-
-  events
 }
 
 fn about_part(mystery: Mystery, speaker: Person) -> Text {
@@ -71,15 +78,11 @@ pub fn tempo_table(tempo: Tempo) -> Text {
 
 pub fn answer(mystery: Mystery, speaker: Person, topic: Topic) -> Answer {
   hall = mystery.rehearsal
-  if scenery.absence(hall, topic) is some(text) { return Answer { text } }
+  if refusals.absence(hall, topic) is some(text) { return Answer { text } }
 
   match topic {
     :story => testify(mystery, speaker)
-    :prop(prop) => about_event(mystery, speaker, :fall(prop))
-    :pot => about_event(mystery, speaker, :fall(mystery.accident.thrower()))
-    :crash => about_event(mystery, speaker, :crash)
-    :sandal => about_event(mystery, speaker, :sandal)
-    :gecko => about_event(mystery, speaker, :gecko)
+    :prop(_) | :pot | :crash | :sandal | :gecko => about_event(mystery, speaker, topic)
     :part => Answer { text: about_part(mystery, speaker) }
     :person(other) if other == speaker => Answer { text: about_part(mystery, speaker) }
     :person(other) => Answer { text: speech.on_colleague(speaker, other) }
@@ -96,7 +99,7 @@ pub fn answer(mystery: Mystery, speaker: Person, topic: Topic) -> Answer {
 
 pub fn look(mystery: Mystery, topic: Topic) -> Text {
   hall = mystery.rehearsal
-  if scenery.absence(hall, topic) is some(text) { return text }
+  if refusals.absence(hall, topic) is some(text) { return text }
 
   incident = mystery.accident.incident
   match topic {
@@ -110,6 +113,6 @@ pub fn look(mystery: Mystery, topic: Topic) -> Text {
     :gecko => "The gecko has nothing to add."
     :person(person) => "{person.full_name()} has very clean hands. So, by now, has everybody."
     :tempo => tempo_table(hall.tempo)
-    :story | :part | :guilt | :unknown => "You can look at the snacks, or at anything on the map."
+    :story | :part | :guilt | :unknown => refusals.nothing_to_see
   }
 }

@@ -4,7 +4,6 @@ import ./page
 import ./props { Prop, Snack }
 import ./rehearsal { Rehearsal }
 import ./staging { Event }
-import ./topics { Topic }
 
 table fell(prop: Prop) -> Str {
   :stool                         => "went over"
@@ -90,18 +89,4 @@ pub fn prop_state(prop: Prop, has_fallen: Bool, smear: Snack?) -> Text {
   state = if has_fallen { "It is not as it was left." } else { "It hasn't moved all evening." }
   trace = if smear is some(snack) { " There's a fresh smear of {snack.trace} on it." } else { "" }
   page.paragraph("{appearance(prop)} {state}{trace}")
-}
-
-// Says so if the topic is a person or a thing that isn't in the hall.
-pub fn absence(hall: Rehearsal, topic: Topic) -> Text? {
-  match topic {
-    :snack(snack) if hall.dish(snack) is none => {
-      brought = page.listed(hall.dishes.map(dish => Text(dish.snack.name)))
-      "Nobody brought {snack.name} tonight, but there's {brought}."
-    }
-    :prop(prop) if hall.piece(prop) is none => "There's no {prop.name} here tonight. See the map."
-    :person(person) if not hall.is_present(person) =>
-      "{person.full_name()} couldn't come tonight, and will be sorry to have missed it."
-    else => none
-  }
 }
