@@ -2,7 +2,7 @@
 part of command
 
 // Whether this word goes on from who did it to what they did, as in "of taking the satay".
-fn starts_charge(words: [Text], at: Int) -> Bool {
+fn starts_charge(words: [Str], at: Int) -> Bool {
   if names.starts_with_compound(words[at - 1..]) { return false }
 
   word = words[at]

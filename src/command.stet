@@ -42,11 +42,11 @@ pub type Command =
   | muddled(Muddle)
 
 // A command may have one word before it, as in "I accuse Sri".
-fn command_in(words: [Text]) -> [Text] {
+fn command_in(words: [Str]) -> [Str] {
   if words.first() is some("i" | "please") { words[1..] } else { words }
 }
 
-fn parse_look(words: [Text]) -> Command {
+fn parse_look(words: [Str]) -> Command {
   if topic_in(words) is some(topic) { return :look(topic) }
   if people_in(words).first() is some(person) { return :look(:person(person)) }
   if words.all(word => word is "at" | "the" | "around" | "hall" | "map") { return :map }
@@ -54,7 +54,7 @@ fn parse_look(words: [Text]) -> Command {
   :look(:unknown)
 }
 
-fn parse_pace(words: [Text]) -> Command {
+fn parse_pace(words: [Str]) -> Command {
   var snacks = List<Snack>(), props = List<Prop>()
   for thing in things_in(words) {
     match thing {
@@ -75,7 +75,8 @@ pub fn parse(typed: [u8], night: Night = :ordinary) -> Command {
   if typed.trim() == "?" { return :help }
   if typed.trim().is_empty() { return :blank }
 
-  line = Line(typed)
+  lowered = typed.lower_ascii()
+  line = Line(lowered)
   words = command_in(line.words)
   match words {
     ["help", ..] | ["commands"] => :help

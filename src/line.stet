@@ -8,32 +8,42 @@ const clause_ends = ascii_set(",:;.?!")
 // Editors and other keyboards have their own plus and minus signs.
 const signs: List<Text> = ["+", "-", "−", "–", "＋", "－"]
 
-pub type Line {
-  pub readonly words: List<Text>,  // the runs of ASCII letters and digits, in lower case
-  gaps: List<[u8]>,                // what came before each word, and then what came after the last
-} where gaps.size == words.size + 1
+// The words are the runs of ASCII letters and digits.
+pub type Line { typed: [u8], pub readonly words: List<Str>, starts: List<Size> }
+  where starts.size == words.size
 
 pub fn Line.new(typed: [u8]) -> Line {
-  var words = List<Text>(), gaps = List<[u8]>(), rest = typed
-  while rest.find_in(word_bytes) is some(start) {
-    end = rest.skip(start, word_bytes)
-    word = rest[start..end].utf8() else panic("a word is ASCII")
-    gaps.push(rest[..start])
-    words.push(word.lower_ascii())
-    rest = rest[end..]
+  var words = List<Str>(), starts = List<Size>(), start = 0
+  for end in 0..=typed.size {
+    if end < typed.size and word_bytes.has(typed[end]) { continue }
+    if start < end {
+      words.push(typed[start..end].utf8() else panic("a word is ASCII"))
+      starts.push(start)
+    }
+
+    start = end + 1
   }
 
-  gaps.push(rest)
-  Line { words, gaps }
+  Line { typed, words, starts }
+}
+
+// Returns what stood before this word. One gap more comes after the last word.
+fn Line.gap(self, at: Int) -> [u8] {
+  from = if at == 0 { 0 } else { @starts[at - 1] + @words[at - 1].size }
+  to = if at == @words.size { @typed.size } else { @starts[at] }
+  @typed[from..to]
 }
 
 // Returns how many words come before the last comma, if there is one.
-pub fn Line.last_comma(self) -> Int? { @gaps.find_last_where(gap => gap.has(',')) }
+pub fn Line.last_comma(self) -> Int? {
+  comma = try @typed.find_last(',')
+  @starts.partition_point(start => start < comma)
+}
 
-pub fn Line.clauses(self) -> List<[Text]> {
-  var clauses = List<[Text]>(), start = 0
+pub fn Line.clauses(self) -> List<[Str]> {
+  var clauses = List<[Str]>(), start = 0
   for end in 1..=@words.size {
-    if end == @words.size or @gaps[end].find_in(clause_ends) is not none {
+    if end == @words.size or @gap(end).find_in(clause_ends) is not none {
       clauses.push(@words[start..end])
       start = end
     }
@@ -42,11 +52,14 @@ pub fn Line.clauses(self) -> List<[Text]> {
   clauses
 }
 
-pub fn Line.has_sign_before(self, at: Int) -> Bool { signs.any(sign => @gaps[at].contains(sign)) }
+pub fn Line.has_sign_before(self, at: Int) -> Bool {
+  gap = @gap(at)
+  not gap.all(byte => byte == ' ') and signs.any(sign => gap.contains(sign))
+}
 
 // A hyphen that joins this word to the next doesn't count.
 pub fn Line.has_sign_after(self, at: Int) -> Bool {
-  @gaps[at + 1] is not ['-'] and @has_sign_before(at + 1)
+  @gap(at + 1) is not ['-'] and @has_sign_before(at + 1)
 }
 
 // Bytes that aren't UTF-8 are read as U+FFFD, and may be letters in some other encoding.
@@ -58,15 +71,21 @@ fn separates_words(c: Char) -> Bool {
       or (unicode.is_default_ignorable(c) and not unicode.is_letter(c)))
 }
 
-// If some word isn't all ASCII, such as "не" or "forêt", returns the words before the first of
-// them.
-pub fn Line.words_before_foreign(self) -> [Text]? {
-  at = try @gaps.find_where(gap => {
-    not gap.is_ascii() and not gap.utf8_lossy().chars.all(c => separates_words(c))
-  })
+// If some word isn't all ASCII, such as "не" or "forêt", returns the words before the first such.
+pub fn Line.words_before_foreign(self) -> [Str]? {
+  for at in 0..=@words.size {
+    if @gap(at).is_ascii() { continue }
 
-  // The "for" of "forêt" is among the words, but is no word by itself.
-  is_attached =
-    at > 0 and @gaps[at].utf8_lossy().chars.first() is some(c) and not separates_words(c)
-  if is_attached { @words[..at - 1] } else { @words[..at] }
+    // The "for" of "forêt" is among the words, but is no word by itself.
+    var is_attached = at > 0
+    for c in @gap(at).utf8_lossy().chars {
+      if not separates_words(c) {
+        return if is_attached { @words[..at - 1] } else { @words[..at] }
+      }
+
+      is_attached = false
+    }
+  }
+
+  none
 }

@@ -1,6 +1,6 @@
-test "a line's words are its runs of ASCII letters and digits, in lower case" (typed: List<u8>) {
+test "a line's words are its runs of ASCII letters and digits" (typed: List<u8>) {
   spaced = typed.map(byte => if byte.is_letter() or byte.is_digit() { byte } else { ' ' })
-  expect Line(typed).words == spaced.lower_ascii().words().map(word => word.utf8_lossy())
+  expect Line(typed).words.map(word => Text(word)) == spaced.words().map(word => word.utf8_lossy())
 }
 
 fn clauses_of(typed: Str) -> Text {

@@ -27,7 +27,7 @@ const gong_players: List<Person> = [:karto, :sri, :joko, :dimas]
 
 // Whether the first two words belong together in an instrument's name. If so, "two" isn't a number,
 // and "of" doesn't start a charge.
-pub fn starts_with_compound(words: [Text]) -> Bool {
+pub fn starts_with_compound(words: [Str]) -> Bool {
   match words {
     ["two", "string", ..] => true
     ["rack", "of", next, ..] => next != "the" and is_part_of_name(next)
@@ -40,11 +40,11 @@ fn goes_with_any_name(word: Str) -> Bool {
   word is "mbah" | "bu" | "mas" | "mbak" | "pak" | "dik" | "ki" | "the" | "player" | "of"
 }
 
-// Unlike an instrument, these words can only mean a person.
-table by_name_or_job(word: Str) -> Person? {
+// Unlike an instrument, a job can only mean a person.
+table by_job(word: Str) -> Person? {
   "drummer"               => troupe.drummer
   "puppeteer" or "dalang" => troupe.puppeteer
-  else                    => Person.from_name(word)
+  else                    => none
 }
 
 fn by_instrument(word: Str) -> Person? {
@@ -52,13 +52,13 @@ fn by_instrument(word: Str) -> Person? {
   Person.all.first_where(person => person.instrument == word)
 }
 
-fn person_named(word: Str) -> Person? { by_name_or_job(word) else by_instrument(word) }
+fn by_job_or_instrument(word: Str) -> Person? { by_job(word) else by_instrument(word) }
 
 pub fn is_part_of_name(word: Str) -> Bool {
   goes_with_any_name(word)
     or word == "gongs"
     or InstrumentWord.from_name(word) is not none
-    or person_named(word) is not none
+    or (Person.from_name(word) else by_job_or_instrument(word)) is not none
 }
 
 // Whether this word describes somebody's instrument, but not this person's.
@@ -69,22 +69,22 @@ pub fn describes_another(word: Str, person: Person) -> Bool {
 
 // Says whom a word names. An instrument that tells the time, as in "the third big gong" or "after
 // the siter's first note", names nobody.
-pub fn person_at(words: [Text], at: Int) -> Person? {
+pub fn person_at(words: [Str], at: Int) -> Person? {
   word = words[at]
   if Person.from_name(word) is some(person) { return person }
 
   lead = words[..at].last_items(3).last_where(earlier => earlier is not "the" | "big")
-    else return person_named(word)
+    else return by_job_or_instrument(word)
   if is_direction(lead) { return none }
   if word is "gong" | "gongs" {
     if is_ordinal(lead) { return none }
     if InstrumentWord.from_name(lead) is some(known) and known.picks_gong { return known.player }
   }
 
-  person_named(word)
+  by_job_or_instrument(word)
 }
 
-pub fn people_in(words: [Text]) -> List<Person> {
+pub fn people_in(words: [Str]) -> List<Person> {
   var people = List<Person>()
   for at in 0..words.size {
     if person_at(words, at) is some(person) { people.push_unique(person) }
@@ -95,8 +95,8 @@ pub fn people_in(words: [Text]) -> List<Person> {
 
 // Says whom a word names in a timing question. Everybody tells the time by the instruments, so
 // there one stands for its player only if it's addressed, or "player" follows it.
-pub fn listener_at(words: [Text], at: Int, is_addressed: Bool) -> Person? {
-  is_meant =
-    is_addressed or words[at + 1..] is ["player", ..] or by_name_or_job(words[at]) is not none
+pub fn listener_at(words: [Str], at: Int, is_addressed: Bool) -> Person? {
+  is_person = (Person.from_name(words[at]) else by_job(words[at])) is not none
+  is_meant = is_person or is_addressed or words[at + 1..] is ["player", ..]
   if is_meant { person_at(words, at) } else { none }
 }

@@ -11,7 +11,7 @@ test "each person is known by their own name, and by their instrument's" {
   }
 }
 
-test person_named {
+test by_job_or_instrument {
   "flute"     => :ratna
   "fiddle"    => :harjo
   "xylophone" => :endang

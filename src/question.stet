@@ -17,7 +17,7 @@ fn is_part_of_address(word: Str) -> Bool {
 
 // Moves a closing name to the front, as in "What about the ladder, Sri?", unless the question opens
 // with one.
-fn listener_first(line: Line) -> List<Text> {
+fn listener_first(line: Line) -> List<Str> {
   words = line.words
   comma = line.last_comma() else return words
   opening = words[..words.find_where(word => not is_part_of_address(word)) else words.size]

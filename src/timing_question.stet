@@ -3,7 +3,7 @@ part of command
 
 // Returns how many words at the start of a clause address somebody, as in "ask the gong when".
 // None do in "the gong rang when".
-fn address_size(clause: [Text]) -> Int {
+fn address_size(clause: [Str]) -> Int {
   end = clause.find_where(word => not is_part_of_address(word) and word is not "and" | "or")
     else return clause.size
   is_asked = clause[..end].any(word => is_greeting(word))

@@ -56,7 +56,7 @@ pub fn thing_named(word: Str) -> Topic? {
 }
 
 // Rice is the pot, unless it's part of a snack's name. "Sticky rice balls" are rice balls.
-fn thing_at(words: [Text], at: Int) -> Topic? {
+fn thing_at(words: [Str], at: Int) -> Topic? {
   match words[at..] {
     ["rice", "ball" | "balls", ..] => :snack(:klepon)
     ["rice", "crackers", ..] => none  // The next word names them.
@@ -66,7 +66,7 @@ fn thing_at(words: [Text], at: Int) -> Topic? {
   }
 }
 
-pub fn things_in(words: [Text]) -> List<Topic> {
+pub fn things_in(words: [Str]) -> List<Topic> {
   var things = List<Topic>()
   for at in 0..words.size {
     if thing_at(words, at) is some(thing) { things.push(thing) }
@@ -75,17 +75,17 @@ pub fn things_in(words: [Text]) -> List<Topic> {
   things
 }
 
-pub fn has_phrase(words: [Text], phrases: [Text]) -> Bool {
+pub fn has_phrase(words: [Str], phrases: [Str]) -> Bool {
   sentence = " {words.join(" ")} "
   phrases.any(phrase => sentence.contains(" {phrase} "))
 }
 
 // A thing that's named outweighs a general subject, as in "how fast did the ladder fall".
-pub fn topic_in(words: [Text]) -> Topic? {
+pub fn topic_in(words: [Str]) -> Topic? {
   if things_in(words).first() is some(thing) { return thing }
   if words.filter_map(word => subject(word)).first() is some(topic) { return topic }
   if has_phrase(words, ["do it", "did it", "it you"]) { return :guilt }
   none
 }
 
-pub fn asks_for_story(words: [Text]) -> Bool { words.any(word => story_words.has(word)) }
+pub fn asks_for_story(words: [Str]) -> Bool { words.any(word => story_words.has(word)) }
