@@ -1,5 +1,7 @@
 // Which lines accuse a player, and which are refused. What follows is in game.tests.
 import unicode
+import ./game { Game }
+import ./refusals
 import ./samples { cast_of }
 
 test "an accusation has to be meant, and to name one person" {
@@ -97,4 +99,35 @@ test "a word for an instrument can stand beside the accused just if it's true of
       }
     }
   }
+}
+
+test "an accusation that makes no sense costs nothing" {
+  var game = Game(3)
+  _ = game.respond(
+    each("accuse", "accuse tari", "accuse harjo", "accuse sri joko", "accuse ladder")
+  )
+  expect game == Game(3)
+}
+
+test "an accusation that's only half understood doesn't blame whoever it mentions" {
+  var game = Game(3)
+  line = each("accuse Ratan, not Sri", "accuse Sri's neighbor", "accuse Sri or Jokko")
+  expect game.respond(line) == refusals.puzzled(:bad_accusation)
+  expect game == Game(3)
+}
+
+// Sri did it in neither mystery. "Не" means "not", and Dimas plays the small gongs.
+test "a foreign word, or one for another player's instrument, isn't skipped in an accusation" {
+  (seed, line, meant, culprit) = each(
+    (u64(3), "accuse не sri", "accuse “Ratna”", "Mbak Ratna"),
+    (3, "accuse sri или Джоко", "accuse “Ratna”", "Mbak Ratna"),
+    (18, "accuse the small kettle gongs", "accuse the rack of small gongs", "Dik Dimas"),
+  )
+  night = each(Night.all)
+  var game = Game(seed, night)
+  expect game.respond(line) == "Name just one player, and nothing else, as in: accuse sri"
+  expect game == Game(seed, night)
+
+  ending = game.respond(meant)
+  expect ending.starts_with("You name {culprit}.") and ending.contains("no hints and no mistakes")
 }

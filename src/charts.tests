@@ -1,4 +1,5 @@
-import ./dossier { flat }
+import ./dossier { flat, reply }
+import ./game { Game }
 import ./music { Part }
 import ./samples { sample_tempo }
 
@@ -38,4 +39,11 @@ test "the pointer stands under its beat" {
   lines = parts_around([sri()], sample_tempo(), each(8, 40, 80)).lines().map(line => Text(line))
   column = lines[5].find('^') else panic("there's a pointer")
   expect lines[4][column] == 'o'
+}
+
+test "a note that compare shows outside a player's part has been explained" {
+  expect reply(Game(3), "ask joko about his part").contains("I play on beat 12.")
+  expect reply(Game(3), "compare joko 79").ends_with("Joko kempul 76 0.9s 80 0.3s")
+  expect reply(Game(3), "compare karto 3").contains("Karto gong 0 7.2s 16")
+  expect reply(Game(3), "help").contains("beats 0 and 80")
 }

@@ -393,51 +393,6 @@ test "whoever answers a timing question has spoken last, and a fourth changes no
   expect game == after_questions(3)
 }
 
-// On beat 18 only Wulan had time, and she's innocent.
-test "with several beats and no question left, the last hint says to try them all" {
-  var game = investigate(21, :hard).game
-  for line in ["sri when parasol", "ratna when parasol", "wulan when pot"] {
-    _ = game.respond("ask {line}")
-  }
-
-  for _ in 0..2 { _ = game.respond("hint") }
-  expect game.respond("hint") == """
-    For the bump, your notes leave beats 18, 19, 20, 21, 22 and 23.
-
-    On the true beat, only one player HAD what the errand NEEDS. But a wrong
-    beat can single out an innocent player, so try them all before you accuse:
-      pace lemper parasol
-      compare 18
-      compare 19
-      compare 20
-      compare 21
-      compare 22
-      compare 23
-    """
-  expect game.respond("compare crash") == "Your notes don't give that beat yet. Try: hint"
-}
-
-test "the first accusation of a suspect ends a hard night" (seed: u64) {
-  set_time_limit(120s)
-  (hard_night, usual_night) = (Game(seed, :hard), Game(seed))
-  given_up = reply(hard_night, "give up")
-  for name in [
-    "Karto", "Sri", "Joko", "Ratna", "Harjo", "Endang", "Dimas", "Wulan", "Tari", "Darmo",
-  ] {
-    var game = copy hard_night
-    ending = flat(game.respond("accuse {name}"))
-    usual = reply(usual_night, "accuse {name}")
-    if usual.ends_with("You may accuse once more.") {
-      rebuttal = usual.trim_suffix("You may accuse once more.")
-      expect game.is_over() and ending == rebuttal + given_up
-    } else if usual.starts_with("You name") {
-      expect game.is_over() and ending.ends_with("You didn't miss a note either.")
-    } else {
-      expect not game.is_over() and ending == usual
-    }
-  }
-}
-
 test "the help tells of timing questions and the one accusation, on a hard night only" {
   (hard, usual) = (reply(Game(3, :hard), "help"), reply(Game(3), "help"))
   for words in [

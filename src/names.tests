@@ -1,5 +1,7 @@
 // Which player a word names, in any command.
 import ./command { parse }
+import ./dossier { reply }
+import ./game { Game }
 import ./mystery { Mystery }
 import ./samples { cast_of }
 import ./speech
@@ -49,4 +51,12 @@ test "the gongs can be listed together, and only a gong is counted" {
   expect parse("compare gong, hanging gong and kettle gong")
     == :compare([:karto, :joko, :sri], none)
   expect parse("Next, the drummer: what did you hear?") == :ask(:tari, :story)
+}
+
+// Joko, who plays the hanging gongs, did it in mystery 1, and Ratna in mystery 3.
+test "the word 'gong' doesn't always mean Karto" {
+  expect reply(Game(1), "accuse the hanging gong player").starts_with("You name Mas Joko.")
+  expect reply(Game(3), "I accuse Ratna of leaving before the second gong")
+    .starts_with("You name Mbak Ratna.")
+  expect reply(Game(3), "After the third gong, what did you hear, Sri?").starts_with("Bu Sri")
 }

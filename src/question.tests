@@ -1,4 +1,6 @@
 // Whom a question is put to, and what it's about.
+import ./dossier { reply }
+import ./game { Game }
 
 test "a question can be terse or polite" {
   expect parse(each("sri", "ask sri", "Talk to Bu Sri.", "Sri, what did you hear?", "ask kenong"))
@@ -54,4 +56,19 @@ test "a question to everybody is refused" {
       "ask all the players",
     )
   ) == :muddled(:everyone_at_once)
+}
+
+test "a question reaches the witness that it's put to" {
+  expect reply(Game(3), "What do you know about the ladder, Ratna?")
+    .contains("The ladder came down")
+  expect reply(Game(3), "Did Joko leave, Sri?").starts_with("Bu Sri")
+  expect reply(Game(3), "Tell me all about the plank").starts_with("Ki Darmo")
+}
+
+test "a question that names nobody goes to whoever spoke last" {
+  var game = Game(3)
+  expect game.respond("what happened?").starts_with("Ki Darmo")
+  _ = game.respond("ask sri")
+  expect game.respond("and your part?")
+    .starts_with("Bu Sri: \"In each cycle of sixteen, I play on beats 8 and 16.\"")
 }

@@ -1,3 +1,7 @@
+import ./dossier { investigate }
+import ./mystery { Mystery }
+import ./staging { Happening }
+
 fn testimony_for(seed: u64) -> (Evening, List<Statement>) {
   var rng = random.new(seed)
   company = staging.draw_company(edit rng)
@@ -43,4 +47,31 @@ test "a trail that breaks off, or goes round in a circle, proves nothing" {
   expect trail([said(:sandal, :event(:crash), 2)], :sandal) is none
   expect trail([said(:sandal, :event(:crash), 2), said(:crash, :event(:sandal), -2)], :sandal)
     is none
+}
+
+// The claims about statements stop short of their words, which this carries them on to.
+test "the words of each statement give the true beat and cause, even the gecko's" (seed: u64) {
+  heard = investigate(seed).dossier
+  Accident { incident, chain, happenings } = Mystery(seed).accident
+  for Happening { event, beat } in happenings {
+    thing = match event {
+      :fall(prop) => prop.name
+      :crash => "crash"
+      :sandal => "sandal"
+      :gecko => "gecko"
+    }
+
+    expect heard.beat_of("the {thing}") == beat
+  }
+
+  for at, prop in chain {
+    story = heard.stories[heard.witness_to(prop.name) else panic("nobody heard the {prop}")]
+    expect story.ends_with(
+      if at == 0 {
+        "smear of {incident.dish.snack.trace}.\""
+      } else {
+        "It was the {chain[at - 1].name} that knocked it.\""
+      }
+    )
+  }
 }

@@ -1,5 +1,7 @@
 // The words for the snacks and the furniture.
 import ./command { parse }
+import ./dossier { reply }
+import ./game { Game }
 import ./night { Night }
 
 test "each thing is known by its own name, and a snack by its smear too" {
@@ -59,4 +61,17 @@ test "a timing question doesn't take a snack for the rice pot" {
   expect parse("ask sri when the sticky rice went", :hard) == :ask_when(:sri, [:snack(:lemper)])
   expect parse("ask sri when the rice balls went", :hard) == :ask_when(:sri, [:snack(:klepon)])
   expect parse("ask sri when the rice flew", :hard) == :ask_when(:sri, [:pot])
+}
+
+// Mystery 3 has klepon, and no krupuk.
+test "rice balls are the klepon and rice crackers the krupuk, but rice is the pot" {
+  (line, plain, opening) = each(
+    ("look rice balls", "look klepon", "You try the snacks"),
+    ("pace rice balls ladder", "pace klepon ladder", "Each in turn tiptoes to the klepon"),
+    ("ask sri about the rice ball", "ask sri about the klepon", "Bu Sri: \"You haven't eaten?"),
+    ("look rice crackers", "look krupuk", "Nobody brought krupuk tonight"),
+    ("compare rice crackers", "compare", "They hum their parts"),
+    ("look rice", "look pot", "The rice pot sits upright"),
+  )
+  expect reply(Game(3), line) == reply(Game(3), plain) and reply(Game(3), line).starts_with(opening)
 }
