@@ -57,6 +57,10 @@ pub fn reply(game: Game, line: Str) -> Text { flat(answer(game, line)) }
 
 pub fn answer(take game: Game, line: Str) -> Text { game.respond(line) }
 
+pub fn play(take game: Game, lines: [Text]) -> Text {
+  lines.map(line => game.respond(line)).join("\n\n")
+}
+
 // Splits a reply at its blank lines, and checks that it fits the terminal.
 pub fn blocks_of(text: Str) -> List<Text> {
   expect text.lines().all(line => line.size < 80)

@@ -1,3 +1,5 @@
+import ./dossier { play }
+import ./game { Game }
 import ./rehearsal { Spot }
 import ./speech
 
@@ -27,4 +29,68 @@ test among_kenong {
   47 => "after my first note following the second big gong, and before my next note."
   48 => "right on the third big gong."
   49 => "after the third big gong, and before my next note."
+}
+
+test "the pot and its thrower are one event, and beat 0 is the opening" {
+  lines: List<Text> = [
+    "ask karto when the gecko called",
+    "ask joko when the parasol opened",
+    "ask wulan when the pot flew",
+    "Wulan, when did the plank fling the rice pot?",
+    "notes",
+  ]
+  expect play(Game(157, :hard), lines) == """
+    Mbah Karto: "The gecko called after the opening, and before my next note."
+    Two questions left.
+
+    Mas Joko: "The parasol sprang open after my first note following the
+    opening, and before my next note."
+    One question left.
+
+    Mbak Wulan: "The plank flung the rice pot right on my first note following
+    the second big gong."
+    No questions left.
+
+    Mbak Wulan: "The plank flung the rice pot right on my first note following
+    the second big gong."
+    No questions left.
+
+    Karto:  The gecko called after the opening, and before my next note.
+    Joko:   The parasol sprang open after my first note following the opening,
+            and before my next note.
+    Wulan:  The plank flung the rice pot right on my first note following the
+            second big gong.
+    Still to hear: Karto, Sri, Joko, Ratna, Dimas, Wulan, Tari and Darmo.
+    No questions left.
+    """
+}
+
+test "a note on a gong's beat is called by that gong" {
+  lines: List<Text> = [
+    "ask sri",
+    "ask harjo",
+    "ask karto when the gecko called",
+    "ask sri when the melon rolled",
+    "ask dimas when the gecko called",
+  ]
+  expect play(Game(1, :hard), lines) == """
+    Bu Sri answers as if counting out your change.
+    "I heard the gecko in the rafters. He often sits in with us. The gecko
+    called three beats before the melon began to roll."
+
+    Pak Harjo looks about for a blackboard, and manages without.
+    "There was a low, ripe rumble along the floor. The melon began to roll.
+    Nothing fell on it. Somebody bumped it, on the way back from the snacks: it
+    has a fresh smear of prawn-pink crumbs."
+
+    Mbah Karto: "The gecko called right on the second big gong."
+    Two questions left.
+
+    Bu Sri: "The melon began to roll after the second big gong, and before my
+    next note."
+    One question left.
+
+    Dik Dimas: "The gecko called right on the second big gong."
+    No questions left.
+    """
 }
