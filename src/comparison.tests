@@ -1,5 +1,7 @@
-// Comparing the parts at a beat's own number, and refusing a count.
-import ./dossier { word }
+// Comparing the parts at a beat's own number, and refusing a count. Comparing at an event is in
+// event_comparison.tests.
+import ./dossier { answer, investigate, word }
+import ./game { Game }
 import ./mystery { Mystery }
 import ./speech
 
@@ -80,4 +82,40 @@ test "the 'two' of 'two-string' is a number only if signs set it apart" {
   expect parse("compare {each("+ two-string", "+ two string", "two - string")} fiddle")
     == :compare([:harjo], none)
   expect parse("compare sri + two {each("+", "-")} string") == :muddled(:bad_beat)
+}
+
+// In mystery 3 Bu Tari says that the crash came seven beats after the third big gong.
+test "the game refuses a count, a sum or a gong's number, even beside an event" {
+  (seed, night) = (each<u64>(3, 157), each(Night.all))
+  game = if each(true, false) { investigate(seed, night).game } else { Game(seed, night) }
+  for line in [
+    "compare 7 beats after the third big gong",
+    "compare two beats after the crash",
+    "compare after the crash",
+    "compare 2 beats past the crash",
+    "compare 7 beats from the gong",
+    "compare two beats past the crash",
+    "compare crash + 2",
+    "compare gong 3",
+    "compare -5",
+  ] {
+    expect answer(game, line)
+      == "Give one beat from 1 to 80. Five beats after the second gong is: compare 37"
+  }
+}
+
+test "'gong at 3' compares Karto at beat 3" {
+  game = investigate(3, each(Night.all)).game
+  expect answer(game, "compare gong at 3") == """
+    You lay the parts side by side, around beat 3. Each o is a note.
+
+    each beat       |2.4s           |2.1s           |1.7s
+    beat                  4       8       12      16
+    Karto  gong     . . . . . . . . . . . . . . . o .
+                        ^ 3
+
+                      last note         HAD   next note         HAD
+                        on beat      BEFORE     on beat       AFTER
+    Karto  gong               0        7.2s          16       28.8s
+    """
 }

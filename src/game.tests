@@ -82,8 +82,3 @@ test "any two words get an answer that fits the terminal" (seed: u64) {
     }
   }
 }
-
-// In mystery 3 Bu Tari says that the crash came then, which is beat 55.
-test "a count of beats isn't taken for the number of a beat" {
-  expect reply(Game(3), "compare 7 beats after the third big gong") == refusals.puzzled(:bad_beat)
-}

@@ -109,7 +109,7 @@ test "the first refusal that applies is the whole reply" {
   expect answer(investigate(3, night).game, line) == refusal
 }
 
-test "a number or a count outweighs an event, and a snack is no event" {
+test "a number outweighs an event, and a snack is no event" {
   game = investigate(157, each(Night.all)).game
   for (line, plain) in [
     ("compare ladder 40", "compare 40"),
@@ -121,38 +121,8 @@ test "a number or a count outweighs an event, and a snack is no event" {
     expect answer(game, line) == answer(game, plain)
   }
 
-  for line in ["compare two beats after the crash", "compare after the crash", "compare crash 81"] {
-    expect answer(game, line)
-      == "Give one beat from 1 to 80. Five beats after the second gong is: compare 37"
-  }
-}
-
-test "a count, a sum or a gong's number isn't shown as a beat" {
-  game = investigate(3, each(Night.all)).game
-  for line in [
-    "compare 2 beats past the crash",
-    "compare 7 beats from the gong",
-    "compare two beats past the crash",
-    "compare crash + 2",
-    "compare gong 3",
-    "compare -5",
-  ] {
-    expect answer(game, line)
-      == "Give one beat from 1 to 80. Five beats after the second gong is: compare 37"
-  }
-
-  expect answer(game, "compare gong at 3") == """
-    You lay the parts side by side, around beat 3. Each o is a note.
-
-    each beat       |2.4s           |2.1s           |1.7s
-    beat                  4       8       12      16
-    Karto  gong     . . . . . . . . . . . . . . . o .
-                        ^ 3
-
-                      last note         HAD   next note         HAD
-                        on beat      BEFORE     on beat       AFTER
-    Karto  gong               0        7.2s          16       28.8s
-    """
+  expect answer(game, "compare crash 81")
+    == "Give one beat from 1 to 80. Five beats after the second gong is: compare 37"
 }
 
 test "a hard night gives the beat once the timing answers have settled it" {
