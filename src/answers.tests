@@ -112,7 +112,7 @@ test "every answer is about what was asked, and agrees with the others" (seed: u
   check_answers(seed)
 }
 
-test "and so it is in each of the first 40 mysteries" {
+test "every answer is about what was asked, in each of the first 40 mysteries" {
   set_time_limit(120s)
   for seed in 1..=40 { check_answers(u64(seed)) }
 }

@@ -29,7 +29,7 @@ fn solve(seed: u64) {
 
 test "a detective who reads only what's printed finds the one culprit" (seed: u64) { solve(seed) }
 
-test "and does so in each of the first 300 mysteries" {
+test "the detective finds the one culprit in each of the first 300 mysteries" {
   set_time_limit(120s)
   for seed in 1..=300 { solve(u64(seed)) }
 }

@@ -226,7 +226,7 @@ test "the ending agrees with the tempo, the map and the witnesses" (seed: u64) {
   check_ending(seed)
 }
 
-test "and does so in each of the first 200 mysteries" {
+test "the ending agrees with what was told in each of the first 200 mysteries" {
   set_time_limit(120s)
   for seed in 1..=200 { check_ending(u64(seed)) }
 }

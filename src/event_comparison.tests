@@ -51,7 +51,7 @@ test "an event gives its beat and that beat's tables, and isn't a hint" {
   expect game.respond("accuse ratna").contains("SOLVED, with no hints and no mistakes.")
 }
 
-test "events are named as in a timing question" {
+test "compare takes the same names for events as a timing question does" {
   (line, heading, by_number) = each(
     ("compare gecko", "The gecko called on beat 14.", "compare 14"),
     ("compare the rice pot", "The plank flung the rice pot on beat 33.", "compare 33"),
@@ -71,7 +71,7 @@ test "events are named as in a timing question" {
   expect answer(game, line) == "{heading}\n\n{answer(game, by_number)}"
 }
 
-test "no beat is given until all eight stories are heard" {
+test "compare gives no event's beat until all eight stories are heard" {
   witnesses: List<Text> = ["karto", "sri", "joko", "ratna", "endang", "dimas", "tari", "darmo"]
   last = witnesses[each(0..8)]
   var game = Game(2)
@@ -87,7 +87,7 @@ test "no beat is given until all eight stories are heard" {
   expect game.respond("notes") == notes
 }
 
-test "the first refusal that applies is the whole reply" {
+test "comparing at an event gives just the first refusal that applies" {
   two_events = "Name one beat or one event, as in: compare crash"
   (line, refusal) = each(
     (
@@ -109,7 +109,7 @@ test "the first refusal that applies is the whole reply" {
   expect answer(investigate(3, night).game, line) == refusal
 }
 
-test "a number outweighs an event, and a snack is no event" {
+test "in a comparison, a number outweighs an event, and a snack is no event" {
   game = investigate(157, each(Night.all)).game
   for (line, plain) in [
     ("compare ladder 40", "compare 40"),

@@ -23,7 +23,7 @@ test "every story is true, and so is every suspect's answer about every event" (
   check_answers(seed)
 }
 
-test "and so they are on each of the first 100 hard nights" {
+test "every story and timing answer is true on each of the first 100 hard nights" {
   set_time_limit(120s)
   for seed in 1..=100 { check_answers(u64(seed)) }
 }
@@ -102,7 +102,7 @@ test "following the hints from the start settles the beat, as the ending shows" 
   solve(seed)
 }
 
-test "and does so on each of the first 300 hard nights" {
+test "following the hints settles the beat on each of the first 300 hard nights" {
   set_time_limit(120s)
   for seed in 1..=300 { solve(u64(seed)) }
 }

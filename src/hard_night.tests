@@ -2,7 +2,7 @@
 import ./dossier { play, reply }
 import ./game { Game }
 
-test "the stories and the notes have no gong in them" {
+test "a hard night's stories and notes have no gong in them" {
   lines: List<Text> = [
     "ask karto",
     "ask sri",
@@ -68,7 +68,7 @@ test "the stories and the notes have no gong in them" {
     """
 }
 
-test "the detective's other tools work as on any night" {
+test "look, pace and compare work on a hard night as on any other" {
   lines: List<Text> = [
     "notes",
     "ask joko about your part",

@@ -21,7 +21,7 @@ test "no story mentions a gong or a note" (seed: u64) {
   }
 }
 
-test "each witness keeps their event and its cause" (seed: u64) {
+test "on a hard night, each witness keeps their event and its cause" (seed: u64) {
   usual = Mystery(seed)
   stories = retimed(usual.statements, usual.rehearsal, usual.accident)
   expect Set.of(stories.map(said => (said.witness, said.event, said.cause)))

@@ -160,7 +160,7 @@ test "the tables agree with the map and the parts, for every beat and errand" (s
   check_tables(seed)
 }
 
-test "and do so in each of the first 20 mysteries" {
+test "the tables agree with the map and the parts in each of the first 20 mysteries" {
   set_time_limit(120s)
   for seed in 1..=20 { check_tables(u64(seed)) }
 }
