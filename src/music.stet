@@ -1,6 +1,9 @@
 // The battle music: its beats, the drummer's tempo, and the parts that the players repeat.
 //
 // Time is kept in whole tenths of a second, so that every figure that's shown is exact.
+//
+// Claims, here and in other modules, often say 16 and 80 in figures. Those come from the game's
+// rules and not from the constants below, so that a slip in a constant fails the proof.
 
 pub const cycle_beats = 16  // The big gong closes each cycle.
 pub const cycle_count = 5

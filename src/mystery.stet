@@ -48,6 +48,8 @@ pub type Mystery {
   claim tempo_decides(@rehearsal, @accident.incident)
 
 // Nobody makes or misses the errand by less than 0.3s, and at most one suspect plays on the bump.
+// Times are whole tenths, so whoever misses by 3 or more still fails if allowed to overrun by 2,
+// which is the -2. The figures aren't taken from clear_margin, so that lowering it fails the proof.
 spec fn is_clear_cut(hall: Rehearsal, incident: Incident) -> Bool {
   hall.suspects.count(suspect => suspect.part.sounds_on(incident.beat)) <= 1
     and every suspect in hall.suspects {

@@ -40,7 +40,8 @@ spec fn Notebook.has_every_story(self, mystery: Mystery) -> Bool {
   }
 }
 
-// They're listed in the troupe's order, since the statements' own order ends with the bump.
+// They're listed in the troupe's order. The statements' own order would give away who tells of the
+// bump, which comes last on an ordinary night and first on a hard one.
 pub fn Notebook.unheard(self, mystery: Mystery) -> List<Text> {
   claim result.is_empty() == @has_every_story(mystery)
 

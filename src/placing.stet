@@ -4,6 +4,7 @@ import ./rehearsal { Rehearsal, Suspect }
 import ./staging { Accident, Event }
 import ./testimony { happened_on }
 
+// Claims say 3 in figures, as the rules do, so that a slip in this constant fails the proof.
 pub const max_questions = 3
 
 // The event came inside this rest, or right on a note if the rest begins and ends there.

@@ -22,7 +22,8 @@ pub type Cause =
   | knocked(by: Prop)
   | unstated
 
-// The event came `offset` beats after the landmark, or before it if that's negative.
+// The event came `offset` beats after the landmark, or before it if that's negative. An event
+// that's its own landmark has no time, which is how a hard night tells of the bump.
 pub data Statement {
   witness: Person,
   event: Event,
@@ -188,6 +189,8 @@ fn draw_witnesses(edit rng: Rng, evening: Evening, order: [Event]) -> List<Perso
   prove players.size == 6 and players.all_distinct(person => person)
   prove every person in players { person != :tari and person != :darmo }
   prove every person in players { evening.rehearsal.is_present(person) }
+
+  // Reversing makes the draw no fairer, but without it every seed would get other witnesses.
   var witnesses = [troupe.drummer] + players.reversed()
   witnesses.insert(throw, troupe.puppeteer)
   witnesses
