@@ -1,9 +1,14 @@
 # Nobody Missed a Note
 
-A backstage mystery for the terminal. At a shadow play rehearsal, one of the gamelan players sneaked
-off for a snack, set the furniture tumbling, launched a rice pot, and sat down again in time for
-their next note. The witnesses tell time only by the music, and the drummer kept speeding up. Each
-seed is a new evening, with other players, parts, seats, snacks, accidents and testimony.
+This is a backstage mystery that you play by typing in a terminal. It's set at the rehearsal of a
+shadow play, whose music comes from a gamelan, a Javanese orchestra of gongs, drums and melody
+instruments. One of the players sneaked off for a snack, set the furniture tumbling, launched a rice
+pot, and sat down again in time for their next note. You have to find out who.
+
+The witnesses are truthful, but they tell time only by the music. The drummer kept speeding up, so
+the same rest was shorter each time that it came round. Each seed, or game number, deals a new
+evening, with other players, parts, seats, snacks, accidents and testimony. The troupe and its
+sixteen-beat arrangement are invented, but the instruments are real.
 
 ## Playing
 
@@ -12,33 +17,54 @@ seed is a new evening, with other players, parts, seats, snacks, accidents and t
     tmp/main --seed 3    # the same one every time
     tmp/main --hard      # a hard night, when nobody was counting
 
-Work out what fell first, on which beat, and which snack was taken. Then find the one player who
-had the time that the errand needs, both before the bump and after it.
+The game and this page use a few words in their own way.
+- **The errand** is the culprit's walk from their seat to a snack, and back past the furniture.
+- **The bump** is the moment on the way back when they knocked over the first piece of furniture.
+- **A part** is the notes that one player repeats in each cycle of sixteen beats. The big gong ends
+  each cycle, and the piece has five of them.
+- **An event** is the fall of a piece of furniture, the crash of the rice pot, the landing of a
+  sandal or the call of a gecko. "The pot" means its throw, which is the last of the falls.
+- **A story** is what one of the eight witnesses tells you about one event.
+
+Work out what was bumped, on which beat, and which snack was taken. Then find the one player who had
+the time that the errand needs, both before the bump and after it.
 
 | Type | To |
 |-|-|
-| `ask sri`, or `Sri, what did you hear?` | hear a witness |
+| `ask sri`, or `Sri, what did you hear?` | hear a witness's story |
 | `ask sri about the ladder` | ask about a thing, her part, the tempo or a player |
 | `look snacks`, `look stool`, `map`, `tempo` | examine and measure |
 | `pace satay stool`, `pace sri satay stool` | time an errand, for everybody or leg by leg |
 | `compare`, `compare 37` | lay the parts side by side, for a cycle or around a beat |
-| `compare crash`, `compare sri joko ladder` | the same around an event, once your notes give its beat |
+| `compare crash`, `compare sri joko ladder` | do that around an event, once you've heard every story |
 | `accuse sri` | name the culprit. One mistake is forgiven, except on a hard night |
-| `who`, `notes`, `hint`, `help`, `give up`, `quit` | |
+| `who`, `notes` | see the cast list, or what you've heard |
+| `hint`, `help` | get a nudge, or the list of commands |
+| `give up`, `quit` | end the game, with or without the solution |
 
-An event is a piece of furniture, the crash, the sandal, the gecko, or the pot, which means its
-throw. On an ordinary night, your notes give its beat once you've heard all eight stories.
+### An example
+This command plays seed 3 to the end, and so spoils it.
 
-Here's a short way through seed 3, which spoils it:
+    printf '%s\n' 'ask ratna' 'look snacks' 'ask sri' 'ask endang' 'ask dimas about his part' \
+      'pace klepon ladder' 'compare 41' 'accuse ratna' | tmp/main --seed 3
 
-    printf '%s\n' 'ask ratna' 'look snacks' 'pace klepon ladder' 'compare 41' 'accuse ratna' |
-      tmp/main --seed 3
+After the opening, the first answer is:
 
-The troupe and its sixteen-beat arrangement are invented. The instruments are Javanese, and real.
+    Mbak Ratna reports it like the end of a night shift.
+    "There was a long bamboo rattle, rather like a bad angklung. The ladder came
+    down six beats before the parasol sprang open. Nothing fell on it. Somebody
+    bumped it, on the way back from the snacks: it has a fresh smear of palm
+    sugar."
+
+A look at the snacks shows that the palm sugar came from the klepon. Sri puts the parasol one beat
+before the gecko, and Endang puts the gecko two beats after a note of Dimas's, which by his part is
+beat 46. So the ladder was bumped on beat 46 + 2 - 1 - 6, which is 41. `pace` shows how long each
+player needed, and `compare` shows that only Ratna had that long.
 
 ## Hard nights
-With `--hard` it's the seed's usual evening, but the stories only time one event from another. To
-tie them to the music, you have three timing questions, and then one accusation.
+With `--hard` you get the seed's usual evening, but the stories only time one event from another. To
+tie them to the music you have three timing questions, and then you have one accusation. Here is a
+timing question with `--seed 3 --hard`:
 
     > ask sri when the ladder fell
     Bu Sri: "The ladder came down after my first note following the second big
@@ -61,6 +87,11 @@ Try them all, since a wrong beat can single out an innocent player.
 ## How your words are read
 The game goes by a few simple rules, and doesn't understand sentences. A refused line costs nothing.
 
+**Asking.** Name one player, and a topic if you want more than their story.
+- "Next, the gong player: what did you hear?" goes to whoever spoke last, since it's read as if it
+  spoke of the next gong.
+- A question about two things is answered about the first, unless it's a timing question.
+
 **Accusing.** Name one player, by name or by the cast list's words for their instrument. You may go
 on to a charge, which begins at "of", "for", "who", "because", "with", "at" or "on", or at a thing
 such as the satay. Before it, an unknown word in any alphabet is refused, and so is one that
@@ -68,6 +99,7 @@ describes only another player's instrument, as in `accuse the small kettle gongs
 emoji are ignored.
 - **The charge isn't weighed,** except that a second player in it is refused. So `accuse sri on
   second thought no` accuses Sri, and `accuse the gong player who delivers parcels` accuses Karto.
+- `accuse ratna of bumping the ladder on the gong` is refused, since the gong is taken for Karto.
 
 **Timing questions.** One that has the word "accuse", "compare" or "pace" is only told to put the
 command first. An instrument names its player only if "player" comes next, or the line opens by
@@ -83,18 +115,21 @@ before a number, a number straight after "gong", or a word such as "beats", "str
 - That refuses some good lines too, such as `compare sri - 37`. For Karto at beat 3, type `compare
   gong at 3`.
 - Any other number in figures is taken for the beat, so `compare crash plus 2` shows beat 2.
+- `compare the bump` shows the plain cycle. Name the furniture that was bumped instead.
 
 **Rice.** "Rice ball" and "rice balls" are the klepon, "rice crackers" the krupuk, and "sticky rice"
 the lemper. Any other "rice" is the pot, even in "rice cracker" or "rice cakes".
 
-## What's proved
-The proofs are about the mystery, your notes and the outcome, as the game holds them. Three jobs are
-only tested, for every rule below:
-- reading what you type, such as which player, event or beat you mean
-- printing the right words and figures
-- putting each story and timing answer that you hear into your notes.
+## The ending
+The solution retells the accident beat by beat, and then shows how it's proved. Within one beat, the
+retelling can print GONG before Karto sits down. It leaves out a gecko that called before the
+culprit left.
 
-For every seed, on either kind of night:
+## What's proved
+`stet prove` proves these rules. They're about the mystery, your notes and the outcome as the game
+holds them, and not about the words that you type or see. "What's only tested" says where they stop.
+
+These hold for every seed, on either kind of night:
 - Dealing finishes without a crash, and gives a mystery. If 20,000 evenings in a row fail the checks
   below, it gives a spare one that passed them when the program was built.
 - Every witness's statement is true: its event came at the time that it gives, and was bumped or
@@ -103,39 +138,36 @@ For every seed, on either kind of night:
   snack, furniture and beat. The trail to that beat goes through two witnesses or more.
 - The suspects are the gong, kenong and kempul players, and three different melody players.
 - In the timetable behind the retelling, the culprit is away for none of their notes, and stays at
-  the dish long enough to take the snack. That they walk at their own speed there is only tested.
+  the dish long enough to take the snack.
 
-Of a hard night:
+These hold on a hard night:
 - No statement is tied to the music. Each is timed from the event that caused it, the sandal from
   the crash, and the gecko from the first fall.
 - Your notes never hold more than three timing answers, and each is true, whoever gave it. Only a
-  timing question adds one, and none is struck out. That a repeat is free is only tested.
+  timing question adds one, and none is struck out.
 - The hints search for the bump's beat by the hall, the stories and your answers alone. The search
   keeps just the beats that fit those, with every event inside the piece. The true one is always
   among them.
 - If a question that the search tries is sure to lead to the beat before your questions run out, it
-  picks such a one. It's only tested that it tries every suspect and event, and that the hint gives
-  you its pick.
-- The ending uses three answers at most, all true, and finishes on the true beat. It's only tested
-  that it asks what the hints would, and that the beats it lists follow from those answers.
+  picks such a one.
+- The ending uses three answers at most, all true, and finishes on the true beat.
 
-Of `compare`:
-- It gives an event's beat once all eight stories are in your notes, and not before. On a hard
-  night, your timing answers must also leave just one beat. What it says if you name somebody who
-  isn't a suspect, two events, or furniture that didn't fall is only tested.
+These hold for `compare`:
+- If you name one of tonight's events, and nobody but suspects, it gives the event's beat once all
+  eight stories are in your notes, and not before. On a hard night, your timing answers must also
+  leave just one beat.
 - That beat is the one on which the event came, and the tables are those that its number gives.
 - Comparing changes nothing in the game, so it uses up no question, accusation or hint, and leaves
   the notes as they were.
 
-Of time and distance:
+These hold for time and distance:
 - The rule that picks the culprit gives a player time exactly when none of their notes falls at the
   bump, or while they'd be away from their seat. A part repeats from gong to gong, except that
   everybody plays on beats 0 and 80.
 - A later beat always sounds later, and the same run of beats is shorter one cycle on.
-- A walk is as long as the walk back, and a detour never shortens it. That its paces are those on
-  the map is only tested.
+- A walk is as long as the walk back, and a detour never shortens it.
 
-Of a game:
+These hold in every game:
 - Accusing the one suspect who had time wins, and nothing else does.
 - On an ordinary night, the first innocent suspect that you accuse is cleared for good, and accusing
   a second loses the game. On a hard night, accusing the first loses it.
@@ -157,34 +189,48 @@ these rules, so a check that's loosened or skipped fails the proof.
   are. This check uses the hints' search, and is proved to be exact for the questions that it tries.
 
 ## What's only tested
-- That seeds don't fall back on the spare. Each of the 60 pairs of a company and a culprit is dealt
+`stet test --scripts` runs the tests. Every proved rule relies on three jobs that are only tested:
+reading what you type, printing the right words and figures, and putting each story and timing
+answer that you hear into your notes.
+
+These come just past the ends of the proofs:
+- The culprit walks at their own speed in the retelling, and a walk's paces are those on the map.
+- Repeating a timing question is free.
+- The hints' search tries every suspect and event, and the hint gives you its pick.
+- A hard night's ending asks what the hints would, and the beats that it lists follow from the
+  answers.
+- `compare` refuses somebody who isn't a suspect, two events, and furniture that didn't fall.
+
+A test detective checks that the printed words and figures are true. It reads only what's printed,
+and does its own arithmetic. It plays random seeds, and also a fixed run where a number is given.
+- It finds the one culprit (300 seeds), and gets the true beats and causes from the stories.
+- It checks the retelling row by row, the alibis and their remarks on the tempo, the hints, and whom
+  each ending blames (200 seeds).
+- It asks every witness about each event, piece of furniture and colleague, and looks at everything
+  on the map (40 seeds).
+- It checks `tempo`, `compare` at every beat and `pace` for every errand against the map and the
+  players' parts (20 seeds).
+- It checks that `compare` prints each event's true beat in its first line, on an ordinary night and
+  after each of three random timing questions.
+- On hard nights it puts every timing question to every suspect (100 seeds), and follows the hints
+  to the beat and checks the ending (300 seeds). After random questions, it checks the beats that
+  the hints list, and that the last hint favors none of them.
+
+Other tests check the following:
+- Seeds don't fall back on the spare. Each of the 60 choices of six suspects and a culprit is dealt
   within a fifth of the limit. In a run by hand of the first 100,000 seeds, the most evenings that
   one needed was 2,517.
-- That the printed words and figures are true. A test detective reads only what's printed, and does
-  its own arithmetic. On random seeds, and on a fixed run of them, it:
-  - finds the one culprit (300 seeds)
-  - checks the retelling row by row, the alibis and their remarks on the tempo, the hints, and whom
-    each ending blames (200 seeds)
-  - asks every witness about each event, piece of furniture and colleague, and looks at
-    everything on the map (40 seeds)
-  - checks `tempo`, `compare` at every beat and `pace` for every errand against the map and the
-    players' parts (20 seeds).
-- That `compare` prints the event's true beat in its first line. On random seeds the test detective
-  compares at every event, on an ordinary night and after each of three random timing questions.
-- That a hard night keeps the seed's usual evening and witnesses (400 seeds). In a run by hand of
-  the first million seeds, none needed another evening. The check is compared with a slow model on
-  nights with only two suspects, some of which fail it.
-- That a hard night's words are true. The test detective puts every timing question to every suspect
-  (100 seeds), follows the hints to the beat and checks the ending (300 seeds), and checks the beats
-  that the hints list after random questions, and that the last hint favors none of them.
-- That nothing else gives the time away: the stories, looks, notes and hints read the same if the
-  whole accident is moved to another beat.
-- That the statements' words give the true beats and causes.
-- That a seed always gives the same mystery, and that each suspect is as likely to be guilty.
-- Reading what you type. The game's own words for players, snacks and times are typed back to it.
-  Accusations are tried with unknown words in many alphabets, and with each word for each
-  instrument. An unusual line can still be misread, and that can cost a timing question or an
-  accusation, as "How your words are read" shows.
-- That no line crashes the game, the prompt and the exit code.
+- A seed always gives the same mystery, and each suspect is as likely as the others to be guilty.
+- A hard night keeps the seed's usual evening and witnesses (400 seeds). In a run by hand of the
+  first million seeds, none needed another evening. The check that three questions will do is
+  compared with a slow model on nights with only two suspects, some of which fail it.
+- On a hard night, nothing but a timing answer gives the time away. The stories, looks, notes and
+  hints read the same if the whole accident is moved to another beat.
+- The game understands its own words for players, snacks and times. Accusations are tried with
+  unknown words in many alphabets, and with each word for each instrument. An unusual line can still
+  be misread, and that can cost a timing question or an accusation, as "How your words are read"
+  shows.
+- No line crashes the game, and the prompt and the exit code are right.
 
-Most of the jokes and descriptions are checked by nothing.
+A few games are compared word for word with transcripts. Nothing checks the jokes and descriptions
+that aren't in those.

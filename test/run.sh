@@ -3,9 +3,11 @@
 set -e
 
 # The example in README.md.
-printf '%s\n' 'ask ratna' 'look snacks' 'pace klepon ladder' 'compare 41' 'accuse ratna' > moves
+printf '%s\n' 'ask ratna' 'look snacks' 'ask sri' 'ask endang' 'ask dimas about his part' \
+  'pace klepon ladder' 'compare 41' 'accuse ratna' > moves
 "$PROGRAM" --seed 3 < moves > game
 grep -q 'smear of palm' game
+grep -q 'I play on beats 1, 2, 5, 13 and 14' game
 grep -q '^SOLVED, with no hints' game
 
 # The same seed and moves give the same game.
