@@ -28,7 +28,6 @@ These are the ones that neither SPEC.md nor README.md gives.
 - A stroke is one beat of the drummer's pulse. The opening note isn't counted as a gong.
 - A note takes no time. A player may leave on one note, and sit down on the next.
 - The suling and the rebab may play the same phrase, at different points of the cycle.
-- The snack comes before the bump, and the first piece of furniture falls on the beat of the bump.
 - People walk across and down, never diagonally, and nothing blocks the way.
 - Three of the five melody players come. The drummer and the puppeteer are never guilty.
 - The spare mystery is that of seed 1, or its hard night.

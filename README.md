@@ -36,7 +36,7 @@ the time that the errand needs, both before the bump and after it.
 | `look snacks`, `look stool`, `map`, `tempo` | examine and measure |
 | `pace satay stool`, `pace sri satay stool` | time an errand, for everybody or leg by leg |
 | `compare`, `compare 37` | lay the parts side by side, for a cycle or around a beat |
-| `compare crash`, `compare sri joko ladder` | do that around an event, once you've heard every story |
+| `compare crash`, `compare sri joko ladder` | do that at an event, once you've heard every story |
 | `accuse sri` | name the culprit. One mistake is forgiven, except on a hard night |
 | `who`, `notes` | see the cast list, or what you've heard |
 | `hint`, `help` | get a nudge, or the list of commands |
